@@ -1,0 +1,14 @@
+# Notes
+
+## Open questions
+- **Should a mark move to a page that's freed sooner?** The spec marks particular pages, so marks stay where they are. If a guest frees an unmarked page while other pages are surplus, that page stays in the pool as a free one. The shrink finishes only when the marked pages are freed.
+- **What does closing a pool do with its pages?** The spec doesn't say. Releasing them would exceed the reduction that was asked for, so closing withdraws the marks, releases nothing, and hands the pages to the caller.
+
+## What must always hold
+1. The pages released never add up to more than the reduction that was asked for.
+2. A handler that fails and is retried never releases its page twice.
+3. Free, busy and surplus pages always add up to the pool's size.
+4. A withdrawn mark's handler does nothing when the page is freed.
+5. Raising the target withdraws the outstanding marks before it allocates any page.
+6. No page is taken from a guest, or given to two guests at once.
+7. No mark is forgotten. Each ends as a release or is withdrawn.
