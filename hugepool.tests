@@ -1,56 +1,129 @@
+import runs
 import sim
 import tasks
 
 with Host = FakeHost.new(8)
 
-// Returns a pool with that many free and busy pages, and the busy ones.
-fn pool_with(free: Size, busy: Size) -> (Pool, List<Page>) {
-  var pool = Pool.new()
-  _ = pool.set_target(free + busy)
-  pages = List.filled_by(busy, _ => pool.acquire() else panic("the host is too small"))
-  (pool, pages)
+// Handlers tell this what they see.
+port Witness {
+  saw(page: Page, is_committed: Bool)
+}
+
+fn just_release(edit release: Release) {
+  Witness.saw(release.page, release.is_committed())
+  release.commit()
+}
+
+// Runs `check` on a pool with that many free and busy pages, and gives it the busy ones.
+fn with_pool(free: Size, busy: Size, check: scope fn(edit Pool, [Page])) {
+  runs.keeping(() => {
+    var pool = Pool.new()
+    _ = pool.set_target(free + busy, just_release)
+    pages = List.filled_by(busy, _ => pool.acquire() else panic("the host is too small"))
+    check(edit pool, pages)
+    _ = pool.close()
+  })
 }
 
 test "raising the target allocates pages" {
-  var pool = Pool.new()
-  expect pool.set_target(3) == Resize { allocated: 3 }
-  expect pool.set_target(3) == Resize {}
-  expect pool.counts() == Counts { size: 3, free: 3 } and Host.lent.size == 3
+  with_pool(free: 0, busy: 0, (edit pool, _) => {
+    expect pool.set_target(3, just_release) == Resize { allocated: 3 }
+    expect pool.set_target(3, just_release) == Resize {}
+    expect pool.counts() == Counts { size: 3, free: 3 } and Host.lent.size == 3
+  })
 }
 
 test "the target stops at what the host could give" {
-  var pool = Pool.new()
-  expect pool.set_target(1 << 56) == Resize { allocated: 8, missing: (1 << 56) - 8 }
-  expect pool.target() == 8
+  with_pool(free: 0, busy: 0, (edit pool, _) => {
+    expect pool.set_target(1 << 56, just_release) == Resize { allocated: 8, missing: (1 << 56) - 8 }
+    expect pool.target() == 8
+  })
 }
 
 test "free pages go back at once" {
-  var (pool, pages) = pool_with(free: 3, busy: 1)
-  expect pool.set_target(1) == Resize { released: 3 }
-  expect Host.lent.keys() == pages
+  with_pool(free: 3, busy: 1, (edit pool, pages) => {
+    expect pool.set_target(1, just_release) == Resize { released: 3 }
+    expect Host.lent.keys() == pages and Witness.saw never called
+  })
 }
 
 test "a page goes to one guest at a time" {
-  var (pool, pages) = pool_with(free: 0, busy: 2)
-  expect pages[0] != pages[1] and pool.acquire() is none
-  pool.free(pages[0])
-  expect pool.acquire() == pages[0]
+  with_pool(free: 0, busy: 2, (edit pool, pages) => {
+    expect pages[0] != pages[1] and pool.acquire() is none
+    expect pool.free(pages[0]) == :kept
+    expect pool.acquire() == pages[0]
+  })
 }
 
 test "a page that no guest has can't be freed" {
-  var (pool, pages) = pool_with(free: 0, busy: 1)
-  pool.free(pages[0])
-  page = each(pages[0], Page(99))
-  expect pool.free(page) fails NotInUse { page }
-  expect pool.counts() == Counts { size: 1, free: 1 }
+  with_pool(free: 0, busy: 1, (edit pool, pages) => {
+    expect pool.free(pages[0]) == :kept
+    page = each(pages[0], Page(99))
+    expect pool.free(page) fails NotInUse { page }
+    expect pool.counts() == Counts { size: 1, free: 1 }
+  })
 }
 
 test "a host that allocates a page twice causes a panic" {
   sim.allow_panics(1)
   Host.allocate.answer_next(Page(1))
   Host.allocate.answer_next(Page(1))
-  expect tasks.isolated(() => pool_with(free: 2, busy: 0).1) fails tasks.StopReport {
+  expect tasks.isolated(() => with_pool(free: 2, busy: 0, (_, _) => {})) fails tasks.StopReport {
     reason: :panic,
     ..,
   }
+}
+
+test "a busy page is marked, and is released when its guest frees it" {
+  with_pool(free: 1, busy: 2, (edit pool, pages) => {
+    expect pool.set_target(0, just_release) == Resize { released: 1, marked: 2 }
+    expect pool.counts() == Counts { size: 2, surplus: 2 } and Host.lent == Set.of(pages)
+
+    expect pool.free(pages[0]) == :released
+    expect Witness.saw(pages[0], false) called and Witness.saw.calls.size == 1
+    expect pool.counts() == Counts { size: 1, surplus: 1 } and Host.lent.keys() == [pages[1]]
+    expect pool.free(pages[0]) fails NotInUse { .. }
+  })
+}
+
+test "a page that wasn't marked stays in the pool" {
+  with_pool(free: 0, busy: 2, (edit pool, pages) => {
+    expect pool.set_target(1, just_release) == Resize { marked: 1 }
+    expect pool.free(pages[0]) == :kept
+    expect pool.counts() == Counts { size: 2, free: 1, surplus: 1 }
+  })
+}
+
+test "a page is released once, however often its handler commits" {
+  commits = each(0..3)
+  with_pool(free: 0, busy: 1, (edit pool, pages) => {
+    _ = pool.set_target(0, (edit release) => {
+      for _ in 0..commits { release.commit() }
+    })
+
+    expect pool.free(pages[0]) == :released and Host.release.calls.size == 1
+  })
+}
+
+test "each page keeps the handler of the shrink that marked it" {
+  with_pool(free: 0, busy: 2, (edit pool, pages) => {
+    _ = pool.set_target(1, just_release)
+    _ = pool.set_target(0, (edit release) => release.commit())
+    expect pool.free(pages[0]) == :released and Witness.saw never called
+    expect pool.free(pages[1]) == :released and Witness.saw(pages[1]) called
+  })
+}
+
+test "closing hands over the pages, and runs no handler" {
+  closed = runs.keeping(() => {
+    var pool = Pool.new()
+    _ = pool.set_target(2, just_release)
+    pages = List.filled_by(2, _ => pool.acquire() else panic("the host is too small"))
+    _ = pool.set_target(1, just_release)
+    expect pool.free(pages[0]) == :kept
+    pool.close()
+  })
+
+  expect closed == Closed { free: [Page(2)], busy: [Page(1)] }
+  expect Host.release never called and Witness.saw never called
 }
