@@ -40,6 +40,7 @@ pub data Counts { size: Size = 0, free: Size = 0, busy: Size = 0, surplus: Size 
 pub data Resize {
   released: Size = 0,   // Free pages that went back to the host at once.
   marked: Size = 0,     // Busy pages that became surplus.
+  withdrawn: Size = 0,  // Surplus pages that the pool keeps after all.
   allocated: Size = 0,  // New pages from the host.
   missing: Size = 0,    // Pages that the host didn't have.
 }
@@ -70,8 +71,8 @@ pub fn Pool.counts(self) -> Counts {
 }
 
 // Lowering the target releases free pages, and then marks busy ones as surplus, storing `handler`
-// with each. Raising it allocates new pages. If the host runs out, the target stops at what the
-// pool could get.
+// with each. Raising it withdraws marks, whose handlers then never run, and only then allocates new
+// pages. If the host runs out, the target stops at what the pool could get.
 pub fn Pool.set_target(edit self, target: Size, handler: Handler) -> Resize uses Host {
   if target < @target() {
     @shrink_by(@target() - target, handler)
@@ -118,9 +119,12 @@ fn Pool.shrink_by(edit self, count: Size, handler: Handler) -> Resize {
 }
 
 fn Pool.grow_by(edit self, count: Size) -> Resize {
+  withdrawn = min(count, @marked.size)
+  for _ in 0..withdrawn { @withdraw_mark() }
+
   var allocated = 0
-  while allocated < count and @allocate_page() { allocated += 1 }
-  Resize { allocated, missing: count - allocated }
+  while withdrawn + allocated < count and @allocate_page() { allocated += 1 }
+  Resize { withdrawn, allocated, missing: count - withdrawn - allocated }
 }
 
 fn Pool.release_free_page(edit self) {

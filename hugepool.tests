@@ -127,3 +127,31 @@ test "closing hands over the pages, and runs no handler" {
   expect closed == Closed { free: [Page(2)], busy: [Page(1)] }
   expect Host.release never called and Witness.saw never called
 }
+
+test "raising the target withdraws marks before it allocates" {
+  with_pool(free: 0, busy: 3, (edit pool, _) => {
+    _ = pool.set_target(0, just_release)
+    expect pool.set_target(2, just_release) == Resize { withdrawn: 2 }
+    expect pool.set_target(5, just_release) == Resize { withdrawn: 1, allocated: 2 }
+    expect pool.counts() == Counts { size: 5, free: 2, busy: 3 }
+  })
+}
+
+test "a withdrawn mark's handler does nothing when the page is freed" {
+  with_pool(free: 0, busy: 1, (edit pool, pages) => {
+    _ = pool.set_target(0, just_release)
+    _ = pool.set_target(1, just_release)
+    expect pool.free(pages[0]) == :kept
+    expect Witness.saw never called and Host.release never called
+  })
+}
+
+test "marking a page again doesn't revive its withdrawn handler" {
+  with_pool(free: 0, busy: 1, (edit pool, pages) => {
+    _ = pool.set_target(0, just_release)
+    _ = pool.set_target(1, just_release)
+    _ = pool.set_target(0, (edit release) => release.commit())
+    expect pool.free(pages[0]) == :released
+    expect Witness.saw never called and Host.release.calls.size == 1
+  })
+}
