@@ -22,8 +22,15 @@ pub port Host {
 }
 
 // Runs when a guest frees a surplus page, and releases it by calling `commit`. If it returns
-// without doing so, the page is released for it.
-pub type Handler = later fn(edit Release)
+// without doing so, the page is released for it. If it fails, `Pool.retry` runs it again from the
+// start, with the same Release.
+pub type Handler = later fn(edit Release) fails HandlerError
+
+pub data HandlerError { reason: Text }
+
+HandlerError is Shown {
+  fn text(self) -> Text { @reason }
+}
 
 pub type Release = marks.Release
 
@@ -31,7 +38,12 @@ pub unique type Pool {
   size: Size,
   free_pages: Set<Page>,
   busy_pages: Set<Page>,
-  marked: Map<Page, Job>,  // Surplus pages that their guests still have.
+  marked: Map<Page, Job>,   // Surplus pages that their guests still have.
+  stalled: Map<Page, Job>,  // Surplus pages that were freed, and haven't been released yet.
+
+  // Handlers that failed after releasing their pages. They aren't kept by page, since the host may
+  // have given the pool that page again.
+  unfinished: List<Job>,
 }
 
 pub data Counts { size: Size = 0, free: Size = 0, busy: Size = 0, surplus: Size = 0 }
@@ -46,10 +58,18 @@ pub data Resize {
 }
 
 // What became of a page that its guest freed.
-pub type Freed = kept | released
+pub type Freed = kept | released | failed(Failed)
 
-// The pages that a closed pool still had. They now belong to the caller.
-pub data Closed { free: List<Page>, busy: List<Page> }
+// A handler that failed, and is waiting for `Pool.retry`. If it hadn't released its page, that's
+// still surplus.
+pub data Failed { page: Page, is_released: Bool, error: HandlerError }
+
+// What a closed pool still had. Its free and busy pages now belong to the caller.
+pub data Closed {
+  free: List<Page>,
+  busy: List<Page>,
+  unfinished: List<Page>,  // Pages that were released, but whose handlers never succeeded.
+}
 
 // No guest has this page, so it can't be freed.
 pub data NotInUse { page: Page }
@@ -60,15 +80,25 @@ NotInUse is Shown {
 
 // Returns an empty pool, whose target is 0.
 pub fn Pool.new() -> Pool {
-  Pool { size: 0, free_pages: Set(), busy_pages: Set(), marked: Map() }
+  Pool {
+    size: 0,
+    free_pages: Set(),
+    busy_pages: Set(),
+    marked: Map(),
+    stalled: Map(),
+    unfinished: [],
+  }
 }
 
 // The number of pages that the pool means to keep, which is all but the surplus ones.
 pub fn Pool.target(self) -> Int { @free_pages.size + @busy_pages.size }
 
 pub fn Pool.counts(self) -> Counts {
-  Counts { size: @size, free: @free_pages.size, busy: @busy_pages.size, surplus: @marked.size }
+  Counts { size: @size, free: @free_pages.size, busy: @busy_pages.size, surplus: @surplus() }
 }
+
+// The number of handlers that `retry` would run.
+pub fn Pool.retries_due(self) -> Int { @stalled.size + @unfinished.size }
 
 // Lowering the target releases free pages, and then marks busy ones as surplus, storing `handler`
 // with each. Raising it withdraws marks, whose handlers then never run, and only then allocates new
@@ -89,7 +119,8 @@ pub fn Pool.acquire(edit self) -> Page? {
   page
 }
 
-// Takes a page back from its guest, and runs its handler if it's surplus.
+// Takes a page back from its guest, and runs its handler if it's surplus. The guest is done with
+// the page even if the handler fails, so follow that with `retry` and not with another `free`.
 pub fn Pool.free(edit self, page: Page) -> Freed fails NotInUse uses Host, tasks {
   if @busy_pages.swap_remove(page) {
     @free_pages.add(page)
@@ -97,18 +128,40 @@ pub fn Pool.free(edit self, page: Page) -> Freed fails NotInUse uses Host, tasks
   }
 
   job = @marked.swap_remove(page) else fail NotInUse { page }
-  job.run()
-  @size -= 1
-  :released
+  add_job(edit @stalled, page, job)
+  if @run_stalled(page) is some(failed) { :failed(failed) } else { :released }
 }
 
-// Ends the pool. It withdraws the outstanding marks, and releases nothing.
+// Runs each handler that's waiting for a retry once, and returns those that failed again.
+pub fn Pool.retry(edit self) -> List<Failed> uses Host, tasks {
+  var failures = List<Failed>()
+  for job in take @unfinished.take() {
+    if @run_unfinished(job) is some(failed) { failures.push(failed) }
+  }
+
+  for page in @stalled.keys() {
+    if @run_stalled(page) is some(failed) { failures.push(failed) }
+  }
+
+  failures
+}
+
+// Ends the pool. It withdraws the outstanding marks, drops the handlers that are waiting for a
+// retry, and releases nothing.
 pub fn Pool.close(take self) -> Closed {
   var pool = take self
-  while not pool.marked.is_empty() { pool.withdraw_mark() }
-  Pool { free_pages, busy_pages, marked, .. } = take pool
+  while pool.surplus() > 0 { pool.withdraw_mark() }
+  Pool { free_pages, busy_pages, marked, stalled, unfinished, .. } = take pool
   marked.drop_empty()
-  Closed { free: free_pages.into_list(), busy: busy_pages.into_list() }
+  stalled.drop_empty()
+
+  unfinished_pages = unfinished.map(job => job.page())
+  for job in take unfinished { job.discard() }
+  Closed {
+    free: free_pages.into_list(),
+    busy: busy_pages.into_list(),
+    unfinished: unfinished_pages,
+  }
 }
 
 fn Pool.shrink_by(edit self, count: Size, handler: Handler) -> Resize {
@@ -119,7 +172,7 @@ fn Pool.shrink_by(edit self, count: Size, handler: Handler) -> Resize {
 }
 
 fn Pool.grow_by(edit self, count: Size) -> Resize {
-  withdrawn = min(count, @marked.size)
+  withdrawn = min(count, @surplus())
   for _ in 0..withdrawn { @withdraw_mark() }
 
   var allocated = 0
@@ -137,7 +190,37 @@ fn Pool.mark_busy_page(edit self, handler: Handler) {
   add_job(edit @marked, page, Job.new(page, handler))
 }
 
-fn Pool.withdraw_mark(edit self) { @busy_pages.add(discard_last(edit @marked)) }
+// Stalled pages come first, since a guest can have one straight away.
+fn Pool.withdraw_mark(edit self) {
+  if @stalled.is_empty() {
+    @busy_pages.add(discard_last(edit @marked))
+  } else {
+    @free_pages.add(discard_last(edit @stalled))
+  }
+}
+
+// Runs a stalled page's handler. The page leaves the pool as soon as it's released, even if the
+// handler then fails.
+fn Pool.run_stalled(edit self, page: Page) -> Failed? {
+  var job = @stalled.swap_remove(page) else panic("the page is stalled")
+  failed = job.run()
+  if not job.has_released() {
+    add_job(edit @stalled, page, job)
+    return failed
+  }
+
+  @size -= 1
+  if failed is none { job.discard() } else { @unfinished.push(job) }
+  failed
+}
+
+// Runs a handler whose page has already left the pool.
+fn Pool.run_unfinished(edit self, take unfinished: Job) -> Failed? {
+  var job = take unfinished
+  failed = job.run()
+  if failed is none { job.discard() } else { @unfinished.push(job) }
+  failed
+}
 
 // Returns false if the host has no more pages.
 fn Pool.allocate_page(edit self) -> Bool {
@@ -149,8 +232,10 @@ fn Pool.allocate_page(edit self) -> Bool {
 }
 
 fn Pool.has(self, page: Page) -> Bool {
-  @free_pages.has(page) or @busy_pages.has(page) or @marked.has(page)
+  @free_pages.has(page) or @busy_pages.has(page) or @marked.has(page) or @stalled.has(page)
 }
+
+fn Pool.surplus(self) -> Int { @marked.size + @stalled.size }
 
 fn remove_last(edit pages: Set<Page>) -> Page {
   require not pages.is_empty()

@@ -14,6 +14,26 @@ fn just_release(edit release: Release) {
   release.commit()
 }
 
+const down = HandlerError { reason: "the balancer is down" }
+
+// Fails while the balancer is down, either before it has released its page or after.
+fn flaky(edit release: Release, commits_first: Bool) {
+  Witness.saw(release.page, release.is_committed())
+  if commits_first { release.commit() }
+  if not Balancer.is_up() { fail down }
+  release.commit()
+}
+
+port Balancer {
+  is_up() -> Bool
+}
+
+// The balancer will be down that many times, and then up.
+fn fail_next(times: Size) {
+  for _ in 0..times { Balancer.is_up.answer_next(false) }
+  Balancer.is_up.answer_next(true)
+}
+
 // Runs `check` on a pool with that many free and busy pages, and gives it the busy ones.
 fn with_pool(free: Size, busy: Size, check: scope fn(edit Pool, [Page])) {
   runs.keeping(() => {
@@ -124,7 +144,7 @@ test "closing hands over the pages, and runs no handler" {
     pool.close()
   })
 
-  expect closed == Closed { free: [Page(2)], busy: [Page(1)] }
+  expect closed == Closed { free: [Page(2)], busy: [Page(1)], unfinished: [] }
   expect Host.release never called and Witness.saw never called
 }
 
@@ -154,4 +174,87 @@ test "marking a page again doesn't revive its withdrawn handler" {
     expect pool.free(pages[0]) == :released
     expect Witness.saw never called and Host.release.calls.size == 1
   })
+}
+
+test "a handler that fails after releasing its page doesn't release it again" {
+  fail_next(2)
+  with_pool(free: 0, busy: 1, (edit pool, pages) => {
+    _ = pool.set_target(0, (edit release) => flaky(edit release, commits_first: true))
+    failed = Failed { page: pages[0], is_released: true, error: down }
+    expect pool.free(pages[0]) == :failed(failed)
+    expect pool.counts() == Counts {} and pool.retries_due() == 1
+
+    expect pool.retry() == [failed]
+    expect pool.retry().is_empty() and pool.retries_due() == 0
+    expect pool.retry().is_empty()
+    expect Witness.saw.calls.map(call => call.args.is_committed) == [false, true, true]
+    expect Host.release.calls.size == 1
+  })
+}
+
+test "a page stays surplus until a run of its handler releases it" {
+  fail_next(2)
+  with_pool(free: 0, busy: 1, (edit pool, pages) => {
+    _ = pool.set_target(0, (edit release) => flaky(edit release, commits_first: false))
+    failed = Failed { page: pages[0], is_released: false, error: down }
+    expect pool.free(pages[0]) == :failed(failed)
+    expect pool.free(pages[0]) fails NotInUse { .. }
+    expect pool.retry() == [failed]
+    expect pool.counts() == Counts { size: 1, surplus: 1 } and pool.acquire() is none
+    expect Host.release never called
+
+    expect pool.retry().is_empty()
+    expect pool.counts() == Counts {} and Host.release.calls.size == 1
+  })
+}
+
+test "a retry doesn't release a page that the host has given to the pool again" {
+  fail_next(1)
+  with_pool(free: 0, busy: 1, (edit pool, pages) => {
+    _ = pool.set_target(0, (edit release) => flaky(edit release, commits_first: true))
+    expect pool.free(pages[0]) is :failed(_)
+    expect pool.set_target(1, just_release) == Resize { allocated: 1 }
+    expect pool.acquire() == pages[0]
+    _ = pool.set_target(0, just_release)
+
+    expect pool.retry().is_empty()
+    expect Host.lent.keys() == pages and pool.counts() == Counts { size: 1, surplus: 1 }
+  })
+}
+
+test "a stalled page's mark is withdrawn first, and its handler isn't retried" {
+  with_pool(free: 0, busy: 2, (edit pool, pages) => {
+    _ = pool.set_target(0, (edit _release) => fail down)
+    expect pool.free(pages[1]) is :failed(_)
+    expect pool.set_target(1, just_release) == Resize { withdrawn: 1 }
+    expect pool.retries_due() == 0 and pool.retry().is_empty()
+    expect pool.acquire() == pages[1] and Host.release never called
+  })
+}
+
+test "one handler's failure doesn't hold up another's retry" {
+  for _ in 0..2 { Balancer.is_up.answer_next(false) }
+  fail_next(1)
+  with_pool(free: 0, busy: 2, (edit pool, pages) => {
+    _ = pool.set_target(0, (edit release) => flaky(edit release, commits_first: false))
+    for page in pages { expect pool.free(page) is :failed(_) }
+    expect pool.retry().size == 1
+    expect pool.counts() == Counts { size: 1, surplus: 1 }
+  })
+}
+
+test "closing reports the handlers that never succeeded" {
+  for _ in 0..2 { Balancer.is_up.answer_next(false) }
+  closed = runs.keeping(() => {
+    var pool = Pool.new()
+    _ = pool.set_target(2, just_release)
+    pages = List.filled_by(2, _ => pool.acquire() else panic("the host is too small"))
+    _ = pool.set_target(1, (edit release) => flaky(edit release, commits_first: true))
+    _ = pool.set_target(0, (edit release) => flaky(edit release, commits_first: false))
+    for page in pages { expect pool.free(page) is :failed(_) }
+    pool.close()
+  })
+
+  expect closed == Closed { free: [Page(2)], busy: [], unfinished: [Page(1)] }
+  expect Host.lent.keys() == [Page(2)]
 }

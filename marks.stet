@@ -3,7 +3,7 @@
 
 pub module
 
-import ./hugepool { Handler, Host, Page }
+import ./hugepool { Failed, Handler, Host, Page }
 
 // The right to release one page. Releasing uses it up, so that can't happen twice.
 unique type Mark { page: Page } must finish
@@ -18,7 +18,7 @@ fn Mark.withdraw(take self) { Mark { page: _ } = take self }
 // What a handler is given to release its page with.
 pub unique type Release { pub readonly page: Page, mark: Mark? }
 
-// Gives the page back to the host, unless that's been done already.
+// Gives the page back to the host, unless this run of the handler or an earlier one did so.
 pub fn Release.commit(edit self) uses Host {
   if @mark.take() is some(mark) { mark.commit() }
 }
@@ -32,13 +32,20 @@ internal fn Job.new(page: Page, take handler: Handler) -> Job {
   Job { release: Release { page, mark: Mark { page } }, handler }
 }
 
-// Runs the handler, and then releases the page if the handler didn't.
-internal fn Job.run(take self) {
-  var job = take self
-  job.handler(edit job.release)
-  job.release.commit()
-  job.discard()
+// Runs the handler, and returns none if it succeeded. In that case the page has been released, here
+// if not by the handler.
+internal fn Job.run(edit self) -> Failed? {
+  @handler(edit @release) catch error {
+    return Failed { page: @page(), is_released: @has_released(), error }
+  }
+
+  @release.commit()
+  none
 }
+
+internal fn Job.page(self) -> Page { @release.page }
+
+internal fn Job.has_released(self) -> Bool { @release.is_committed() }
 
 // Drops the handler without running it, and withdraws the mark if the page hasn't been released.
 internal fn Job.discard(take self) {
