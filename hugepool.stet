@@ -97,6 +97,9 @@ pub fn Pool.counts(self) -> Counts {
   Counts { size: @size, free: @free_pages.size, busy: @busy_pages.size, surplus: @surplus() }
 }
 
+// Lists the surplus pages, for a caller that wants to ask its guests to give them up.
+pub fn Pool.surplus_pages(self) -> List<Page> { @marked.keys() + @stalled.keys() }
+
 // The number of handlers that `retry` would run.
 pub fn Pool.retries_due(self) -> Int { @stalled.size + @unfinished.size }
 
