@@ -8,6 +8,9 @@ pub module
 
 import ./marks { Job }
 
+// A page only goes back to the host as a free page in a shrink, or by using up its mark.
+claim never uses Host.release except [Pool.release_free_page, Release.commit]
+
 // Whatever number the host knows a page by, such as its address or its frame number.
 pub type Page = distinct Int
 
@@ -35,6 +38,8 @@ HandlerError is Shown {
 pub type Release = marks.Release
 
 pub unique type Pool {
+  pub readonly total_reduction: Size,  // The sum of all the amounts that the target was lowered by.
+  pub readonly total_released: Size,
   size: Size,
   free_pages: Set<Page>,
   busy_pages: Set<Page>,
@@ -45,6 +50,17 @@ pub unique type Pool {
   // have given the pool that page again.
   unfinished: List<Job>,
 }
+  claim @size == @free_pages.size + @busy_pages.size + @marked.size + @stalled.size
+
+  // This holds even once every outstanding mark has become a release.
+  claim @total_released + @marked.size + @stalled.size <= @total_reduction
+
+  // A page is in one state at a time. So a free or busy one has no mark.
+  claim every page in @free_pages {
+    not @busy_pages.has(page) and not @marked.has(page) and not @stalled.has(page)
+  }
+  claim every page in @busy_pages { not @marked.has(page) and not @stalled.has(page) }
+  claim every page, _ in @marked { not @stalled.has(page) }
 
 pub data Counts { size: Size = 0, free: Size = 0, busy: Size = 0, surplus: Size = 0 }
 
@@ -80,7 +96,11 @@ NotInUse is Shown {
 
 // Returns an empty pool, whose target is 0.
 pub fn Pool.new() -> Pool {
+  claim result.counts() == Counts {} and result.total_reduction == 0 and result.total_released == 0
+
   Pool {
+    total_reduction: 0,
+    total_released: 0,
     size: 0,
     free_pages: Set(),
     busy_pages: Set(),
@@ -94,6 +114,8 @@ pub fn Pool.new() -> Pool {
 pub fn Pool.target(self) -> Int { @free_pages.size + @busy_pages.size }
 
 pub fn Pool.counts(self) -> Counts {
+  claim result.free + result.busy + result.surplus == result.size and result.size == @size
+
   Counts { size: @size, free: @free_pages.size, busy: @busy_pages.size, surplus: @surplus() }
 }
 
@@ -107,6 +129,27 @@ pub fn Pool.retries_due(self) -> Int { @stalled.size + @unfinished.size }
 // with each. Raising it withdraws marks, whose handlers then never run, and only then allocates new
 // pages. If the host runs out, the target stops at what the pool could get.
 pub fn Pool.set_target(edit self, target: Size, handler: Handler) -> Resize uses Host {
+  spec lowered_by = max((old self).target() - target, 0)
+  spec raised_by = max(target - (old self).target(), 0)
+
+  claim @target() == target - result.missing
+  claim if result.missing > 0 { Host.allocate returned none }
+  claim @total_reduction == old @total_reduction + lowered_by
+  claim result.released == min(lowered_by, old @free_pages.size)
+  claim result.released + result.marked == lowered_by
+  claim result.withdrawn == min(raised_by, (old self).surplus())
+  claim result.withdrawn + result.allocated + result.missing == raised_by
+  claim @surplus() == (old self).surplus() + result.marked - result.withdrawn
+  claim @total_released == old @total_released + result.released
+  claim Host.release.calls.size == result.released
+
+  // No guest loses a page.
+  claim before Host.release(page) { (old @free_pages).has(page) }
+  claim every page: Page { @is_in_use(page) == (old self).is_in_use(page) }
+
+  claim never uses Host.allocate except [Pool.allocate_page]
+  claim Job.run never called
+
   if target < @target() {
     @shrink_by(@target() - target, handler)
   } else {
@@ -116,6 +159,14 @@ pub fn Pool.set_target(edit self, target: Size, handler: Handler) -> Resize uses
 
 // Gives a free page to a guest, or returns none if there isn't one.
 pub fn Pool.acquire(edit self) -> Page? {
+  claim (result is none) == (old @free_pages.size == 0)
+  claim if result is some(page) { (old self).has(page) and not (old self).is_in_use(page) }
+  claim every page: Page {
+    @is_in_use(page) == ((old self).is_in_use(page) or result == page)
+  }
+
+  claim @keeps_target_of(old self)
+
   if @free_pages.is_empty() { return none }
   page = remove_last(edit @free_pages)
   @busy_pages.add(page)
@@ -125,6 +176,17 @@ pub fn Pool.acquire(edit self) -> Page? {
 // Takes a page back from its guest, and runs its handler if it's surplus. The guest is done with
 // the page even if the handler fails, so follow that with `retry` and not with another `free`.
 pub fn Pool.free(edit self, page: Page) -> Freed fails NotInUse uses Host, tasks {
+  claim fails == not (old self).is_in_use(page)
+  claim every other: Page {
+    @is_in_use(other) == ((old self).is_in_use(other) and other != page)
+  }
+
+  claim @keeps_target_of(old self)
+
+  // A page that has no mark, as when it's been withdrawn, runs no handler and stays in the pool.
+  claim Job.run.calls.size == if (old @marked).has(page) { 1 } else { 0 }
+  claim if (old @busy_pages).has(page) { succeeds and result is :kept and @free_pages.has(page) }
+
   if @busy_pages.swap_remove(page) {
     @free_pages.add(page)
     return :kept
@@ -137,6 +199,9 @@ pub fn Pool.free(edit self, page: Page) -> Freed fails NotInUse uses Host, tasks
 
 // Runs each handler that's waiting for a retry once, and returns those that failed again.
 pub fn Pool.retry(edit self) -> List<Failed> uses Host, tasks {
+  claim every page: Page { @is_in_use(page) == (old self).is_in_use(page) }
+  claim @keeps_target_of(old self)
+
   var failures = List<Failed>()
   for job in take @unfinished.take() {
     if @run_unfinished(job) is some(failed) { failures.push(failed) }
@@ -152,6 +217,9 @@ pub fn Pool.retry(edit self) -> List<Failed> uses Host, tasks {
 // Ends the pool. It withdraws the outstanding marks, drops the handlers that are waiting for a
 // retry, and releases nothing.
 pub fn Pool.close(take self) -> Closed {
+  claim result.free.size + result.busy.size == old @size
+  claim never uses Host
+
   var pool = take self
   while pool.surplus() > 0 { pool.withdraw_mark() }
   Pool { free_pages, busy_pages, marked, stalled, unfinished, .. } = take pool
@@ -186,11 +254,14 @@ fn Pool.grow_by(edit self, count: Size) -> Resize {
 fn Pool.release_free_page(edit self) {
   Host.release(remove_last(edit @free_pages))
   @size -= 1
+  @total_reduction += 1
+  @total_released += 1
 }
 
 fn Pool.mark_busy_page(edit self, handler: Handler) {
   page = remove_last(edit @busy_pages)
   add_job(edit @marked, page, Job.new(page, handler))
+  @total_reduction += 1
 }
 
 // Stalled pages come first, since a guest can have one straight away.
@@ -213,6 +284,7 @@ fn Pool.run_stalled(edit self, page: Page) -> Failed? {
   }
 
   @size -= 1
+  @total_released += 1
   if failed is none { job.discard() } else { @unfinished.push(job) }
   failed
 }
@@ -227,6 +299,9 @@ fn Pool.run_unfinished(edit self, take unfinished: Job) -> Failed? {
 
 // Returns false if the host has no more pages.
 fn Pool.allocate_page(edit self) -> Bool {
+  // Every mark is withdrawn before a page is allocated.
+  proved require @surplus() == 0
+
   page = Host.allocate() else return false
   if @has(page) { panic("the host allocated a page that the pool already has") }
   @free_pages.add(page)
@@ -260,4 +335,14 @@ fn discard_last(edit jobs: Map<Page, Job>) -> Page {
   job = jobs.swap_remove(page) else panic("the key came from this map")
   job.discard()
   page
+}
+
+// Whether a guest has this page.
+spec fn Pool.is_in_use(self, page: Page) -> Bool { @busy_pages.has(page) or @marked.has(page) }
+
+// The target is as it was, and the pool has only changed size by the pages that it released.
+spec fn Pool.keeps_target_of(self, earlier: Pool) -> Bool {
+  @free_pages.size + @busy_pages.size == earlier.free_pages.size + earlier.busy_pages.size
+    and @total_reduction == earlier.total_reduction
+    and @size + @total_released == earlier.size + earlier.total_released
 }

@@ -17,9 +17,14 @@ fn Mark.withdraw(take self) { Mark { page: _ } = take self }
 
 // What a handler is given to release its page with.
 pub unique type Release { pub readonly page: Page, mark: Mark? }
+  claim if @mark is some(mark) { mark.page == @page }
 
 // Gives the page back to the host, unless this run of the handler or an earlier one did so.
 pub fn Release.commit(edit self) uses Host {
+  claim @is_committed()
+  claim Host.release.calls.size == if (old self).is_committed() { 0 } else { 1 }
+  claim before Host.release(page) { page == old @page }
+
   if @mark.take() is some(mark) { mark.commit() }
 }
 
@@ -35,6 +40,8 @@ internal fn Job.new(page: Page, take handler: Handler) -> Job {
 // Runs the handler, and returns none if it succeeded. In that case the page has been released, here
 // if not by the handler.
 internal fn Job.run(edit self) -> Failed? {
+  claim if result is some(failed) { failed.is_released == @has_released() } else { @has_released() }
+
   @handler(edit @release) catch error {
     return Failed { page: @page(), is_released: @has_released(), error }
   }

@@ -162,6 +162,7 @@ fn Model.compare(self, pool: Pool) {
   expect pool.counts() == Counts { size, free: @free.size, busy: @busy.size, surplus: @surplus() }
   expect pool.retries_due() == @stalled.size + @unfinished.size
   expect Host.lent == Set.of(@pages()) and Host.lent.size == size
+  expect pool.total_reduction == @reduction and pool.total_released == @released
   expect Host.release.calls.size == @released and @released + @surplus() <= @reduction
 
   // No handler ran but those that the step expected.
