@@ -221,7 +221,7 @@ pub fn Pool.close(take self) -> Closed {
   claim never uses Host
 
   var pool = take self
-  while pool.surplus() > 0 { pool.withdraw_mark() }
+  for _ in 0..pool.surplus() { pool.withdraw_mark() }
   Pool { free_pages, busy_pages, marked, stalled, unfinished, .. } = take pool
   marked.drop_empty()
   stalled.drop_empty()

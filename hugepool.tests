@@ -258,3 +258,5 @@ test "closing reports the handlers that never succeeded" {
   expect closed == Closed { free: [Page(2)], busy: [], unfinished: [Page(1)] }
   expect Host.lent.keys() == [Page(2)]
 }
+
+expect "{NotInUse { page: Page(7) }}" == "no guest is using page 7"
