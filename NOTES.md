@@ -12,3 +12,12 @@
 5. Raising the target withdraws the outstanding marks before it allocates any page.
 6. No page is taken from a guest, or given to two guests at once.
 7. No mark is forgotten. Each ends as a release or is withdrawn.
+
+## Other rules
+- The target is the number of free and busy pages. If the host runs out during a raise, the target stays at what the pool got, so a later call with a larger number is a raise.
+- The pool chooses which busy pages to mark, and promises no order.
+- A raise first withdraws the marks of pages that were freed but whose handlers failed before releasing them. Those pages become free, and their handlers aren't retried.
+- A release can't be withdrawn. A handler that failed after its release is still retried after a raise.
+- Free pages that go back at once have no handler.
+- A page is known only by its number, so the pool can't tell which guest is freeing it.
+- Closing a pool drops the handlers that are waiting for a retry, and lists the pages that those had already released.
