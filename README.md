@@ -81,7 +81,7 @@ A call takes constant time, on average, for each page that it handles.
 - A busy page has no mark, so once a page's mark is withdrawn, freeing it runs no handler and leaves it in the pool.
 - `acquire` never returns a page that a guest has.
 
-The compiler also checks that no mark is copied or dropped, so each ends as one release or is withdrawn.
+The compiler also checks that no mark is copied or dropped, so each ends as one release or is withdrawn. The exception is a panic, as in a handler, which loses the pool along with its marks.
 
 ## What's only tested
 The proofs don't see inside your handlers. So these are tested, against a plain model, and by simulating guests and an operator that race while a balancer fails:
