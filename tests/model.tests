@@ -1,6 +1,8 @@
 // Compares the pool with a plain list of pages. The spec doesn't say which pages a pool picks, so
 // the model follows the pool's choice, once it has checked that the choice was allowed.
-import hugepool { Counts, FakeHost, HandlerError, Host, NotInUse, Page, Pool, Release, Resize }
+import hugepool {
+  Counts, Failed, FakeHost, HandlerError, Host, NotInUse, Page, Pool, Release, Resize,
+}
 import runs
 
 const host_capacity = 5
@@ -17,28 +19,45 @@ table Behavior        | commits: Size | is_failure: Bool {
   fail_after_commit   | 1             | true
 }
 
-type Step = set_target(Target) | acquire(Choice) | free(Choice, Behavior) | retry(Behavior)
+// The handlers that one step runs take turns at these, so that some fail while others succeed.
+type Behaviors = [Behavior; 3]
+
+type Step = set_target(Target) | acquire(Choice) | free(Choice, Behavior) | retry(Behaviors)
 
 // A handler is known by its page, and by the number of the step that stored it.
-data Run { page: Page, step: Int }
+data Stored { page: Page, step: Int }
 
-shared port Handlers = Script { begin, set_behavior, take_runs }
+fn Stored.error(self) -> HandlerError { HandlerError { reason: "page {@page} of step {@step}" } }
 
-type Script { behavior: Behavior = :commit, runs: List<Run> = [] }
+// One run of a handler, and whether it found its page already released.
+data Run { handler: Stored, was_committed: Bool, behavior: Behavior }
 
-fn Script.set_behavior(edit self, behavior: Behavior) { @behavior = behavior }
+// What the pool should say about this run.
+fn Run.failure(self) -> Failed? {
+  if not @behavior.is_failure { return none }
+  is_released = @was_committed or @behavior.commits > 0
+  Failed { page: @handler.page, is_released, error: @handler.error() }
+}
+
+shared port Handlers = Script { begin, set_behaviors, take_runs }
+
+type Script { behaviors: Behaviors = [:commit; 3], runs: List<Run> = [] }
+
+fn Script.set_behaviors(edit self, behaviors: Behaviors) { @behaviors = behaviors }
 
 fn Script.take_runs(edit self) -> List<Run> { @runs.take() }
 
-fn Script.begin(edit self, run: Run) -> Behavior {
-  @runs.push(run)
-  @behavior
+fn Script.begin(edit self, handler: Stored, was_committed: Bool) -> Behavior {
+  behavior = @behaviors[@runs.size % @behaviors.size]
+  @runs.push(Run { handler, was_committed, behavior })
+  behavior
 }
 
 fn scripted(edit release: Release, step: Int) {
-  behavior = Handlers.begin(Run { page: release.page, step })
+  handler = Stored { page: release.page, step }
+  behavior = Handlers.begin(handler, release.is_committed())
   for _ in 0..behavior.commits { release.commit() }
-  if behavior.is_failure { fail HandlerError { reason: "scripted" } }
+  if behavior.is_failure { fail handler.error() }
 }
 
 with Host = FakeHost.new(host_capacity), Handlers = Script {}
@@ -46,16 +65,18 @@ with Host = FakeHost.new(host_capacity), Handlers = Script {}
 type Model {
   free: List<Page> = [],
   busy: List<Page> = [],
-  marked: List<Run> = [],
-  stalled: List<Run> = [],
-  unfinished: List<Run> = [],
+  marked: List<Stored> = [],
+  stalled: List<Stored> = [],
+  unfinished: List<Stored> = [],
   reduction: Int = 0,
   released: Int = 0,
 }
 
 fn Model.surplus(self) -> Int { @marked.size + @stalled.size }
 
-fn Model.pages(self) -> List<Page> { @free + @busy + (@marked + @stalled).map(run => run.page) }
+fn pages_of(handlers: [Stored]) -> List<Page> { handlers.map(handler => handler.page) }
+
+fn Model.pages(self) -> List<Page> { @free + @busy + pages_of(@marked + @stalled) }
 
 fn Model.lower(edit self, pool: Pool, by: Int, step: Int, resize: Resize) {
   at_once = min(by, @free.size)
@@ -67,7 +88,7 @@ fn Model.lower(edit self, pool: Pool, by: Int, step: Int, resize: Resize) {
   chosen = @busy.filter(page => pool.surplus_pages().has(page))
   expect chosen.size == by - at_once
   @busy.retain(page => not chosen.has(page))
-  for page in chosen { @marked.push(Run { page, step }) }
+  for page in chosen { @marked.push(Stored { page, step }) }
 }
 
 fn Model.raise(edit self, pool: Pool, by: Int, resize: Resize) {
@@ -75,61 +96,59 @@ fn Model.raise(edit self, pool: Pool, by: Int, resize: Resize) {
   allocated = min(by - withdrawn, host_capacity - @pages().size)
   expect resize == Resize { withdrawn, allocated, missing: by - withdrawn - allocated }
 
-  unstalled = @stalled.filter(run => not pool.surplus_pages().has(run.page))
+  unstalled = @stalled.filter(handler => not pool.surplus_pages().has(handler.page))
   expect unstalled.size == min(withdrawn, @stalled.size)
-  @stalled.retain(run => not unstalled.has(run))
-  @free += unstalled.map(run => run.page)
+  @stalled.retain(handler => not unstalled.has(handler))
+  @free += pages_of(unstalled)
 
-  unmarked = @marked.filter(run => not pool.surplus_pages().has(run.page))
+  unmarked = @marked.filter(handler => not pool.surplus_pages().has(handler.page))
   expect unmarked.size == withdrawn - unstalled.size
-  @marked.retain(run => not unmarked.has(run))
-  @busy += unmarked.map(run => run.page)
+  @marked.retain(handler => not unmarked.has(handler))
+  @busy += pages_of(unmarked)
 
   new_pages = Host.lent.keys().filter(page => not @pages().has(page))
   expect new_pages.size == allocated
   @free += new_pages
 }
 
-// Accounts for one run of a handler whose page was still surplus.
-fn Model.note_run(edit self, run: Run, behavior: Behavior) {
-  if behavior is :fail_without_commit { @stalled.push(run) } else { @released += 1 }
-  if behavior is :fail_after_commit { @unfinished.push(run) }
+fn Model.note_run(edit self, run: Run) {
+  failure = run.failure()
+  if failure is some(failed) and not failed.is_released {
+    @stalled.push(run.handler)
+    return
+  }
+
+  if not run.was_committed { @released += 1 }
+  if failure is not none { @unfinished.push(run.handler) }
 }
 
 fn Model.free_page(edit self, edit pool: Pool, page: Page, behavior: Behavior) {
+  Handlers.set_behaviors([behavior; 3])
   if @busy.find(page) is some(at) {
     expect pool.free(page) == :kept
     @free.push(@busy.remove(at))
-  } else if @marked.find_where(run => run.page == page) is some(at) {
-    run = @marked.remove(at)
-    freed = pool.free(page) catch e { panic("{e}") }
-    match freed {
-      :kept => expect false
-      :released => expect not behavior.is_failure
-      :failed(failed) => {
-        expect behavior.is_failure and failed.page == page
-        expect failed.is_released == (behavior.commits > 0)
-      }
-    }
-
+  } else if @marked.find_where(handler => handler.page == page) is some(at) {
+    run = Run { handler: @marked.remove(at), was_committed: false, behavior }
+    expect pool.free(page)
+      == if run.failure() is some(failed) { :failed(failed) } else { :released }
     expect Handlers.take_runs() == [run]
-    @note_run(run, behavior)
+    @note_run(run)
   } else {
     expect pool.free(page) fails NotInUse { page }
   }
 }
 
-fn Model.retry(edit self, edit pool: Pool, behavior: Behavior) {
-  due = @unfinished + @stalled
-  expect pool.retry().size == if behavior.is_failure { due.size } else { 0 }
+fn Model.retry(edit self, edit pool: Pool, behaviors: Behaviors) {
+  Handlers.set_behaviors(behaviors)
+  failures = pool.retry()
   ran = Handlers.take_runs()
-  expect ran.size == due.size and due.all(run => ran.has(run))
+  expect failures == ran.filter_map(run => run.failure())
 
-  if not behavior.is_failure { @unfinished.clear() }
-  stalled = @stalled.take()
-  for run in ran {
-    if stalled.has(run) { @note_run(run, behavior) }
-  }
+  due = @unfinished.take().map(handler => (handler, true))
+    + @stalled.take().map(handler => (handler, false))
+  expect ran.size == due.size
+  expect Set.of(ran.map(run => (run.handler, run.was_committed))) == Set.of(due)
+  for run in ran { @note_run(run) }
 }
 
 fn Model.take_step(edit self, edit pool: Pool, number: Int, step: Step) {
@@ -146,20 +165,16 @@ fn Model.take_step(edit self, edit pool: Pool, number: Int, step: Step) {
         expect @free.is_empty()
       }
     }
-    :free(choice, behavior) => {
-      Handlers.set_behavior(behavior)
-      @free_page(edit pool, Page(choice + 1), behavior)
-    }
-    :retry(behavior) => {
-      Handlers.set_behavior(behavior)
-      @retry(edit pool, behavior)
-    }
+    :free(choice, behavior) => @free_page(edit pool, Page(choice + 1), behavior)
+    :retry(behaviors) => @retry(edit pool, behaviors)
   }
 }
 
 fn Model.compare(self, pool: Pool) {
   size = @pages().size
   expect pool.counts() == Counts { size, free: @free.size, busy: @busy.size, surplus: @surplus() }
+  expect pool.target() == @free.size + @busy.size
+  expect pool.surplus_pages().sorted() == pages_of(@marked + @stalled).sorted()
   expect pool.retries_due() == @stalled.size + @unfinished.size
   expect Host.lent == Set.of(@pages()) and Host.lent.size == size
   expect pool.total_reduction == @reduction and pool.total_released == @released
@@ -178,9 +193,9 @@ fn follow(steps: [Step]) {
     }
 
     closed = pool.close()
-    expect Set.of(closed.free) == Set.of(model.free + model.stalled.map(run => run.page))
-    expect Set.of(closed.busy) == Set.of(model.busy + model.marked.map(run => run.page))
-    expect closed.unfinished.size == model.unfinished.size
+    expect closed.free.sorted() == (model.free + pages_of(model.stalled)).sorted()
+    expect closed.busy.sorted() == (model.busy + pages_of(model.marked)).sorted()
+    expect closed.unfinished.sorted() == pages_of(model.unfinished).sorted()
     expect Host.release.calls.size == model.released and Handlers.take_runs().is_empty()
   })
 }
