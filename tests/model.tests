@@ -5,10 +5,12 @@ import hugepool {
 }
 import runs
 
-const host_capacity = 5
+// Steps count in groups of pages, so that the same ones suit a small pool and a large one.
+const host_groups = 5
+const large_group = 50
 
-type Target = Int where 0 <= it <= host_capacity + 1
-type Choice = Int where 0 <= it < host_capacity
+type Target = Int where 0 <= it <= host_groups + 1
+type Choice = Int where 0 <= it < host_groups
 
 // What a handler does in one run.
 table Behavior        | commits: Size | is_failure: Bool {
@@ -60,9 +62,10 @@ fn scripted(edit release: Release, step: Int) {
   if behavior.is_failure { fail handler.error() }
 }
 
-with Host = FakeHost.new(host_capacity), Handlers = Script {}
+with Host = FakeHost.new(host_groups), Handlers = Script {}
 
 type Model {
+  group_size: Size,
   free: List<Page> = [],
   busy: List<Page> = [],
   marked: List<Stored> = [],
@@ -85,7 +88,8 @@ fn Model.lower(edit self, pool: Pool, by: Int, step: Int, resize: Resize) {
   @released += at_once
   @free.retain(page => Host.lent.has(page))
 
-  chosen = @busy.filter(page => pool.surplus_pages().has(page))
+  surplus = Set.of(pool.surplus_pages())
+  chosen = @busy.filter(page => surplus.has(page))
   expect chosen.size == by - at_once
   @busy.retain(page => not chosen.has(page))
   for page in chosen { @marked.push(Stored { page, step }) }
@@ -93,20 +97,21 @@ fn Model.lower(edit self, pool: Pool, by: Int, step: Int, resize: Resize) {
 
 fn Model.raise(edit self, pool: Pool, by: Int, resize: Resize) {
   withdrawn = min(by, @surplus())
-  allocated = min(by - withdrawn, host_capacity - @pages().size)
+  allocated = min(by - withdrawn, host_groups * @group_size - @pages().size)
   expect resize == Resize { withdrawn, allocated, missing: by - withdrawn - allocated }
 
-  unstalled = @stalled.filter(handler => not pool.surplus_pages().has(handler.page))
+  surplus = Set.of(pool.surplus_pages())
+  unstalled = @stalled.filter(handler => not surplus.has(handler.page))
   expect unstalled.size == min(withdrawn, @stalled.size)
   @stalled.retain(handler => not unstalled.has(handler))
   @free += pages_of(unstalled)
 
-  unmarked = @marked.filter(handler => not pool.surplus_pages().has(handler.page))
+  unmarked = @marked.filter(handler => not surplus.has(handler.page))
   expect unmarked.size == withdrawn - unstalled.size
   @marked.retain(handler => not unmarked.has(handler))
   @busy += pages_of(unmarked)
 
-  new_pages = Host.lent.keys().filter(page => not @pages().has(page))
+  new_pages = Host.lent.difference(Set.of(@pages())).keys()
   expect new_pages.size == allocated
   @free += new_pages
 }
@@ -153,19 +158,22 @@ fn Model.retry(edit self, edit pool: Pool, behaviors: Behaviors) {
 
 fn Model.take_step(edit self, edit pool: Pool, number: Int, step: Step) {
   match step {
-    :set_target(target) => {
+    :set_target(groups) => {
+      target = groups * @group_size
       change = target - (@free.size + @busy.size)
       resize = pool.set_target(target, (edit release) => scripted(edit release, number))
       if change < 0 { @lower(pool, -change, number, resize) } else { @raise(pool, change, resize) }
     }
-    :acquire(extra) => for _ in 0..=extra {
+    :acquire(extra) => for _ in 0..(extra + 1) * @group_size {
       if pool.acquire() is some(page) {
         @busy.push(@free.remove(@free.find(page) else panic("page {page} wasn't free")))
       } else {
         expect @free.is_empty()
       }
     }
-    :free(choice, behavior) => @free_page(edit pool, Page(choice + 1), behavior)
+    :free(choice, behavior) => for number_in_group in 1..=@group_size {
+      @free_page(edit pool, Page(choice * @group_size + number_in_group), behavior)
+    }
     :retry(behaviors) => @retry(edit pool, behaviors)
   }
 }
@@ -184,9 +192,9 @@ fn Model.compare(self, pool: Pool) {
   expect Handlers.take_runs().is_empty()
 }
 
-fn follow(steps: [Step]) {
+fn follow(steps: [Step], group_size: Size = 1) {
   runs.keeping(() => {
-    var pool = Pool.new(), model = Model {}
+    var pool = Pool.new(), model = Model { group_size }
     for number, step in steps {
       model.take_step(edit pool, number, step)
       model.compare(pool)
@@ -203,15 +211,31 @@ fn follow(steps: [Step]) {
 test "an empty pool agrees with the model" (steps: List<Step>) { follow(steps) }
 
 // Random steps seldom get this far by themselves.
-test "a pool in the middle of a shrink agrees with the model" (steps: List<Step>) {
-  start: List<Step> = [
-    :set_target(5),
-    :acquire(4),
-    :set_target(0),
-    :free(0, :fail_without_commit),
-    :free(1, :fail_after_commit),
-    :free(2, :fail_without_commit),
-  ]
+const half_done_shrink: List<Step> = [
+  :set_target(5),
+  :acquire(4),
+  :set_target(0),
+  :free(0, :fail_without_commit),
+  :free(1, :fail_after_commit),
+  :free(2, :fail_without_commit),
+]
 
-  follow(start + steps)
+test "a pool in the middle of a shrink agrees with the model" (steps: List<Step>) {
+  follow(half_done_shrink + steps)
+}
+
+type FewSteps = List<Step> where it.size <= 8
+
+test "a large pool agrees with the model" (steps: FewSteps)
+    with Host = FakeHost.new(host_groups * large_group) {
+  follow(half_done_shrink + steps, large_group)
+}
+
+test "each kind of handler works on every page of a large pool"
+    with Host = FakeHost.new(host_groups * large_group) {
+  first = each(Behavior.all)
+  second = each(Behavior.all)
+  var steps: List<Step> = [:set_target(5), :acquire(4), :set_target(0)]
+  for group in 0..host_groups { steps.push(:free(group, first)) }
+  follow(steps + [:retry([second; 3]), :retry([:commit; 3])], large_group)
 }
