@@ -1,0 +1,94 @@
+// Takes a million pages, which is 2 TB of 2 MB ones, through each path of a shrink. Most calls
+// handle one page, so this would run for hours if they took time in proportion to the pool's size.
+import hugepool { Counts, Failed, HandlerError, Host, Page, Pool, Release, Resize }
+import runs
+
+const page_count = 1_000_000
+const quarter = page_count / 4
+const page_bytes = 2 << 20
+
+// Knows pages by their addresses, which start below zero as a kernel's do.
+shared type AddressHost { allocated: Int = 0, lent: Set<Page> = Set() }
+
+AddressHost is Host {
+  fn allocate(edit self) -> Page? {
+    page = Page((@allocated - quarter) * page_bytes)
+    @allocated += 1
+    @lent.add(page)
+    page
+  }
+
+  fn release(edit self, page: Page) {
+    if not @lent.swap_remove(page) { panic("page {page} was released, but wasn't the pool's") }
+  }
+}
+
+const down = HandlerError { reason: "the balancer is down" }
+
+// Half of the pages' handlers release them on their first run, and the others never do.
+fn is_released_early(page: Page) -> Bool { Int(page) / page_bytes % 2 == 0 }
+
+shared port Balancer = Switch { is_up, turn_on }
+
+type Switch { is_on: Bool = false }
+
+fn Switch.is_up(self) -> Bool { @is_on }
+
+fn Switch.turn_on(edit self) { @is_on = true }
+
+fn handler(edit release: Release) {
+  if is_released_early(release.page) { release.commit() }
+  if not Balancer.is_up() { fail down }
+}
+
+fn failure_of(page: Page) -> Failed {
+  Failed { page, is_released: is_released_early(page), error: down }
+}
+
+fn verify(is_true: Bool, what: Str) {
+  if not is_true { panic("expected that {what}") }
+}
+
+// Leaves a quarter of the pages with their guests, and releases the rest.
+fn shrink(edit pool: Pool) {
+  verify(pool.set_target(page_count, handler).allocated == page_count, "the pool fills")
+  pages = List.filled_by(3 * quarter, _ => pool.acquire() else panic("a page is free"))
+  verify(
+    pool.set_target(0, handler) == Resize { released: quarter, marked: 3 * quarter },
+    "free pages go back, and busy ones are marked",
+  )
+
+  for target in 1..=quarter {
+    verify(pool.set_target(target, handler) == Resize { withdrawn: 1 }, "a raise withdraws a mark")
+    verify(pool.retry().is_empty(), "no handler is due")
+  }
+
+  surplus = pool.surplus_pages().sorted()
+  verify(surplus.size == 2 * quarter and Set.of(pages).has_all(Set.of(surplus)), "marks are listed")
+  for page in surplus {
+    freed = pool.free(page) catch e { panic("{e}") }
+    verify(freed == :failed(failure_of(page)), "each handler fails")
+  }
+
+  failures = pool.retry().sorted_by(failed => failed.page)
+  verify(failures == surplus.map(failure_of), "each handler is retried once")
+
+  Balancer.turn_on()
+  verify(pool.retry().is_empty() and pool.retries_due() == 0, "each handler succeeds in the end")
+  verify(pool.counts() == Counts { size: quarter, busy: quarter }, "no page is still surplus")
+  verify(pool.total_released == 3 * quarter, "each release is counted")
+}
+
+fn main() {
+  var host = AddressHost {}
+  closed = with Host = edit host, Balancer = Switch {} {
+    runs.keeping(() => {
+      var pool = Pool.new()
+      shrink(edit pool)
+      pool.close()
+    })
+  }
+
+  verify(closed.busy.sorted() == host.lent.keys().sorted(), "the host got back all other pages")
+  verify(closed.free.is_empty() and closed.unfinished.is_empty(), "nothing else is left")
+}
