@@ -5,6 +5,9 @@ pub module
 
 import ./hugepool { Failed, Handler, HandlerError, Host, Page }
 
+// So a mark that's gone after a run of its handler was used to release its page.
+claim never uses Mark.withdraw except [Job.withdraw, Job.finish]
+
 // The right to release one page. Releasing uses it up, so that can't happen twice.
 unique type Mark { page: Page } must finish
 
@@ -48,6 +51,7 @@ internal fn Job.new(page: Page, take handler: Handler) -> Job {
 // if not by the handler.
 internal fn Job.run(edit self) -> Failed? {
   claim @page() == (old self).page()
+  claim never uses Host except [Release.commit, self]
   claim if (old self).is_spent() or result is none { @is_spent() }
   claim if result is some(failed) { failed.page == @page() and failed.is_released == @is_spent() }
 
@@ -77,8 +81,22 @@ internal fn Job.page(self) -> Page { @release.page }
 
 internal fn Job.has_released(self) -> Bool { @release.is_committed() }
 
-// Drops the handler without running it, and withdraws the mark if the page hasn't been released.
-internal fn Job.discard(take self) {
+// Withdraws the mark, and drops the handler without running it.
+internal fn Job.withdraw(take self) {
+  proved require not @is_spent()
+
+  @discard()
+}
+
+// Drops the handler of a page that has been released.
+internal fn Job.finish(take self) {
+  proved require @is_spent()
+  claim Mark.withdraw never called
+
+  @discard()
+}
+
+fn Job.discard(take self) {
   Job { release: Release { mark, .. }, .. } = take self
   if take mark is some(unused) { unused.withdraw() }
 }
