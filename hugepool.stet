@@ -247,12 +247,52 @@ pub fn Pool.retry(edit self) -> List<Failed> uses Host, tasks {
   claim @keeps_target_of(old self)
   claim never uses Host except [Job.run, self]
 
+  // Only pages that were stalled can leave the pool.
+  claim @keeps_all_but_retries_of(old self)
+  claim every page, _ in @stalled { (old @stalled).has(page) }
+
+  // It runs as many handlers as were due, and returns just the failures of those runs.
+  claim Job.run.calls.size == (old self).retries_due()
+  claim result == failed_runs()
+
+  // Those name the handlers that are still due, which were all due before.
+  claim result.size == @retries_due()
+  claim released_pages(result) == @unfinished_pages()
+  claim every page, _ in @stalled {
+    result.any(failed => failed.page == page and not failed.is_released)
+  }
+
+  claim every failed in result {
+    (old @stalled).has(failed.page) or (old self).unfinished_pages().has(failed.page)
+  }
+
   var failures = List<Failed>()
-  for job in take @unfinished.take() {
+  for done, job in take @unfinished.take() {
+    invariant @keeps_all_but_retries_of(old self) and identical(@stalled, old @stalled)
+    invariant Job.run.calls.size == done and failures == failed_runs()
+    invariant failures.size == @unfinished.size
+    invariant released_pages(failures) == @unfinished_pages()
+    invariant every failed in failures { (old self).unfinished_pages().has(failed.page) }
+
     if @run_unfinished(job) is some(failed) { failures.push(failed) }
   }
 
-  for page in @stalled.keys() {
+  pages = @stalled.keys()
+  for done, page in pages {
+    invariant @keeps_all_but_retries_of(old self)
+    invariant every other, _ in @stalled { (old @stalled).has(other) }
+    invariant Job.run.calls.size == old @unfinished.size + done and failures == failed_runs()
+    invariant failures.size + pages.size - done == @stalled.size + @unfinished.size
+    invariant released_pages(failures) == @unfinished_pages()
+    invariant every other, _ in @stalled {
+      pages[done..].has(other)
+        or failures.any(failed => failed.page == other and not failed.is_released)
+    }
+
+    invariant every failed in failures {
+      (old @stalled).has(failed.page) or (old self).unfinished_pages().has(failed.page)
+    }
+
     if @run_stalled(page) is some(failed) { failures.push(failed) }
   }
 
@@ -417,4 +457,17 @@ spec fn Pool.keeps_target_of(self, earlier: Pool) -> Bool {
   @free_pages.size + @busy_pages.size == earlier.free_pages.size + earlier.busy_pages.size
     and @total_reduction == earlier.total_reduction
     and @size + @total_released == earlier.size + earlier.total_released
+}
+
+spec fn Pool.keeps_all_but_retries_of(self, earlier: Pool) -> Bool {
+  identical(@free_pages, earlier.free_pages)
+    and identical(@busy_pages, earlier.busy_pages)
+    and identical(@marked, earlier.marked)
+}
+
+// The failures of the handlers that this call has run, in order.
+spec fn failed_runs() -> [Failed] { Job.run.calls.filter_map(call => call.result else none) }
+
+spec fn released_pages(failures: [Failed]) -> [Page] {
+  failures.filter(failed => failed.is_released).map(failed => failed.page)
 }
