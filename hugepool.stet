@@ -178,6 +178,9 @@ pub fn Pool.set_target(edit self, target: Size, handler: Handler) -> Resize uses
         or Host.allocate returned some(page))
   }
 
+  // The pages that it marks get this handler, and the other surplus ones keep theirs.
+  claim @marks_only_with(handler, old self)
+
   // Stalled pages' marks are withdrawn first, and a handler that has released its page stays due.
   claim @stalled.size == max(old @stalled.size - result.withdrawn, 0)
   claim identical(@unfinished, old @unfinished)
@@ -196,6 +199,12 @@ pub fn Pool.set_target(edit self, target: Size, handler: Handler) -> Resize uses
 pub fn Pool.acquire(edit self) -> Page? {
   claim (result is none) == (old @free_pages.size == 0)
   claim if result is some(page) { (old self).has(page) and not (old self).is_in_use(page) }
+  claim every page: Page {
+    @free_pages.has(page) == ((old @free_pages).has(page) and result != page)
+  }
+
+  claim identical(@marked, old @marked) and identical(@stalled, old @stalled)
+  claim identical(@unfinished, old @unfinished)
   claim every page: Page {
     @is_in_use(page) == ((old self).is_in_use(page) or result == page)
   }
@@ -238,6 +247,12 @@ pub fn Pool.free(edit self, page: Page) -> Freed fails NotInUse uses Host, tasks
     failed.page == page and Job.run returned some(failed)
   }
 
+  // Every page that's still surplus keeps its handler.
+  claim every other, job in @marked { holds(old @marked, other, job) }
+  claim every other, job in @stalled {
+    holds(old @stalled, other, job) or holds(old @marked, other, job)
+  }
+
   spec has_failed = succeeds and result is :failed(_)
   claim @stalled.has(page) == ((old @stalled).has(page) or (has_failed and not is_released))
   claim @unfinished_pages()
@@ -261,7 +276,7 @@ pub fn Pool.retry(edit self) -> List<Failed> uses Host, tasks {
 
   // Only pages that were stalled can leave the pool.
   claim @keeps_all_but_retries_of(old self)
-  claim every page, _ in @stalled { (old @stalled).has(page) }
+  claim every page, job in @stalled { holds(old @stalled, page, job) }
 
   // It runs as many handlers as were due, and returns just the failures of those runs.
   claim Job.run.calls.size == (old self).retries_due()
@@ -292,7 +307,7 @@ pub fn Pool.retry(edit self) -> List<Failed> uses Host, tasks {
   pages = @stalled.keys()
   for done, page in pages {
     invariant @keeps_all_but_retries_of(old self)
-    invariant every other, _ in @stalled { (old @stalled).has(other) }
+    invariant every other, job in @stalled { holds(old @stalled, other, job) }
     invariant Job.run.calls.size == old @unfinished.size + done and failures == failed_runs()
     invariant failures.size + pages.size - done == @stalled.size + @unfinished.size
     invariant released_pages(failures) == @unfinished_pages()
@@ -358,7 +373,7 @@ fn Pool.shrink_by(edit self, count: Size, handler: Handler) -> Resize {
 
   spec before_marking = self
   for done in released..count {
-    invariant @keeps_pages_of(before_marking)
+    invariant @keeps_pages_of(before_marking) and @marks_only_with(handler, old self)
     invariant @busy_pages.size == old @busy_pages.size - (done - released)
 
     @mark_busy_page(handler)
@@ -377,6 +392,8 @@ fn Pool.grow_by(edit self, count: Size) -> Resize {
   for done in 0..withdrawn {
     invariant @keeps_pages_of(old self) and @target() == (old self).target() + done
     invariant @stalled.size == max(old @stalled.size - done, 0)
+    invariant every page, job in @marked { holds(old @marked, page, job) }
+    invariant every page, job in @stalled { holds(old @stalled, page, job) }
 
     @withdraw_mark()
   }
@@ -519,4 +536,21 @@ spec fn failed_runs() -> [Failed] { Job.run.calls.filter_map(call => call.result
 
 spec fn released_pages(failures: [Failed]) -> [Page] {
   failures.filter(failed => failed.is_released).map(failed => failed.page)
+}
+
+// Whether that very job, with its handler and its mark, is kept under this page.
+spec fn holds(jobs: Map<Page, Job>, page: Page, job: Job) -> Bool {
+  jobs.has(page) and identical(jobs[page], job)
+}
+
+// Each page that has been marked since then has this handler, and no other mark has changed.
+spec fn Pool.marks_only_with(self, handler: Handler, earlier: Pool) -> Bool {
+  (every page, job in @stalled { holds(earlier.stalled, page, job) })
+    and every page, job in @marked {
+      if earlier.busy_pages.has(page) {
+        job.has_handler(handler)
+      } else {
+        holds(earlier.marked, page, job)
+      }
+    }
 }

@@ -42,7 +42,7 @@ pub fn Release.is_committed(self) -> Bool { @mark is none }
 internal type Job { release: Release, handler: Handler }
 
 internal fn Job.new(page: Page, take handler: Handler) -> Job {
-  claim result.can_release(page)
+  claim result.can_release(page) and result.has_handler(handler)
 
   Job { release: Release { page, mark: Mark { page } }, handler }
 }
@@ -50,7 +50,7 @@ internal fn Job.new(page: Page, take handler: Handler) -> Job {
 // Runs the handler, and returns none if it succeeded. In that case the page has been released, here
 // if not by the handler.
 internal fn Job.run(edit self) -> Failed? {
-  claim @page() == (old self).page()
+  claim @page() == (old self).page() and identical(@handler, old @handler)
   claim never uses Host except [Release.commit, self]
   claim if (old self).is_spent() or result is none { @is_spent() }
   claim if result is some(failed) { failed.page == @page() and failed.is_released == @is_spent() }
@@ -108,3 +108,5 @@ internal spec fn Job.can_release(self, page: Page) -> Bool {
 
 // Whether this job has used up its mark, and so can't release any page.
 internal spec fn Job.is_spent(self) -> Bool { @release.mark is none }
+
+internal spec fn Job.has_handler(self, handler: Handler) -> Bool { identical(@handler, handler) }
