@@ -55,7 +55,15 @@ internal fn Job.run(edit self) -> Failed? {
   claim if (old self).is_spent() or result is none { @is_spent() }
   claim if result is some(failed) { failed.page == @page() and failed.is_released == @is_spent() }
 
-  if @call_handler() is some(error) {
+  // The handler runs once, and its failure is neither hidden nor made up.
+  claim Job.call_handler.calls.size == 1
+  claim if result is some(failed) {
+    Job.call_handler failed failed.error
+  } else {
+    Job.call_handler returned _
+  }
+
+  if @call_and_check() is some(error) {
     return Failed { page: @page(), is_released: @has_released(), error }
   }
 
@@ -65,17 +73,20 @@ internal fn Job.run(edit self) -> Failed? {
 
 // Returns the handler's error, if it fails. A handler can only change its release by committing it,
 // but a proof can't see inside one, so that's checked here.
-fn Job.call_handler(edit self) -> HandlerError? {
+fn Job.call_and_check(edit self) -> HandlerError? {
   page = @page()
   had_released = @has_released()
   var failure: HandlerError? = none
-  @handler(edit @release) catch error { failure = error }
+  @call_handler() catch error { failure = error }
   if @page() != page or (had_released and not @has_released()) {
     panic("a handler replaced its release")
   }
 
   failure
 }
+
+// This is a function so that claims can name the call.
+fn Job.call_handler(edit self) { @handler(edit @release) }
 
 internal fn Job.page(self) -> Page { @release.page }
 
