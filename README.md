@@ -73,20 +73,38 @@ demo/main.stet is a longer program, with a balancer and a withdrawn mark.
 A call takes constant time, on average, for each page that it handles.
 
 ## What's proved
+For a pool of any size, after every call:
 - Free, busy and surplus pages add up to the pool's size, and no page is in two of those states.
 - The pool's count of released pages, plus those that are still surplus, never exceeds the sum of the reductions that were asked for.
-- Changing the target releases only free pages, and marks busy ones only for the rest of the reduction. It takes no page from a guest, and runs no handler.
-- Raising the target allocates a page only when no mark is left, and falls short only if the host has run out.
-- `commit` gives its page to the host if that release hasn't been committed yet, and otherwise releases nothing.
-- A busy page has no mark, so once a page's mark is withdrawn, freeing it runs no handler and leaves it in the pool.
-- `acquire` never returns a page that a guest has.
+- Each surplus page has one unused mark, which can only release that page, and keeps the handler that it was marked with. A handler whose page has been released has no mark, so it can't release again.
 
-The compiler also checks that no mark is copied or dropped, so each ends as one release or is withdrawn. The exception is a panic, as in a handler, which loses the pool along with its marks.
+For each call:
+- **`set_target`,** when it lowers the target, releases only free pages, and marks busy ones only for the rest of the reduction. When it raises the target, it withdraws marks, first those of pages that were already freed. It allocates only when no mark is left, and falls short only if the host has run out. The pages that leave the pool are the ones that the host got back, and the new ones came from the host. It takes no page from a guest, and runs no handler.
+- **`acquire`** returns a free page if there is one, and never one that's surplus or that a guest has.
+- **`free`** fails just when no guest has the page, and then changes nothing. If the page has no mark, as after a withdrawal, it runs no handler and keeps the page. Otherwise it runs a handler once, and reports that handler's error, if any, with this page. The page leaves the pool and is counted just when the answer says that it was released.
+- **`retry`** runs as many handlers as were due, and returns the failures of those runs. They name the pages of the handlers that are still due, and say which of those have been released. It leaves free pages and guests' pages alone.
+- **`free` and `retry`** count one released page for each mark that's used up, and never make or withdraw a mark. So a page that they count has been committed.
+- **`commit`** gives its page to the host if that release hasn't been committed yet, and otherwise releases nothing.
+- **`surplus_pages`** lists each surplus page once, and no other.
+- **`close`** lists each of the pool's pages once, as busy if a guest has it and otherwise as free, and lists the page of each handler that failed after its release. It runs no handler, and doesn't call the host.
+
+The compiler also checks that no mark is copied or dropped, so each ends as one release or is withdrawn.
+
+### Where the proofs stop
+- They don't see inside your handlers or your host. They take it that a handler releases only by `commit`, and that the pool and its handlers are given the same `Host`.
+- The host's calls aren't counted across a handler. The link between the count and the host is the mark, which ends either in `Mark.commit` or in `Mark.withdraw`. Only marks.stet could add a third way, and no claim would notice if it did, so review any code there that takes a `Mark` apart.
+- They say nothing about the pool after a panic. One in a handler loses the pool along with its marks.
+
+## What's checked at run time
+The pool panics if either of these is false:
+- After each run of a handler, its release is still for the same page, and is still committed if it was before. `Release` gives a handler no way to break that, but the proofs about marks, `free` and `retry` depend on this check.
+- The host never allocates a page that the pool already has.
 
 ## What's only tested
-The proofs don't see inside your handlers. So these are tested, against a plain model, and by simulating guests and an operator that race while a balancer fails:
-- A retried handler gets the same release as before, so that its page is released once over all of its runs.
-- The pages that handlers release are the ones that the pool counts as released.
-- Each page runs the handler that it was marked with, and `retry` runs each failed handler once, unless its mark was withdrawn.
+- Over a whole series of calls, the host gets back just the pages that the pool counts as released, once each.
+- The handler that `free` runs is the one that's stored for that page, and `retry` runs each failed handler once, rather than one twice and another not at all.
+- A handler that failed after its release is the same one when it's retried.
 
-That the host never allocates a page which the pool already has is checked on every allocation, and the pool panics if it does.
+Those are tested against a plain model, with 5 pages and with 250 (tests/model.tests). The first is also tested by simulating guests and an operator that race while a balancer fails (tests/faults.tests).
+
+test/full_size.stet takes a million pages through a shrink, which is the only check of the time that calls take. test/misuse.sh checks that a program which drops a pool, or copies, forges or redirects a release, doesn't compile. `stet test --scripts` runs both.
