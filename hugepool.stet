@@ -474,10 +474,16 @@ fn Pool.allocate_page(edit self) -> Bool {
 }
 
 fn Pool.has(self, page: Page) -> Bool {
+  claim result == (@is_in_use(page) or @is_idle(page))
+
   @free_pages.has(page) or @busy_pages.has(page) or @marked.has(page) or @stalled.has(page)
 }
 
-fn Pool.surplus(self) -> Int { @marked.size + @stalled.size }
+fn Pool.surplus(self) -> Int {
+  claim result == @size - @free_pages.size - @busy_pages.size
+
+  @marked.size + @stalled.size
+}
 
 fn remove_last(edit pages: Set<Page>) -> Page {
   require not pages.is_empty()

@@ -88,7 +88,11 @@ fn Job.call_and_check(edit self) -> HandlerError? {
 // This is a function so that claims can name the call.
 fn Job.call_handler(edit self) { @handler(edit @release) }
 
-internal fn Job.page(self) -> Page { @release.page }
+internal fn Job.page(self) -> Page {
+  claim @is_spent() or @can_release(result)
+
+  @release.page
+}
 
 internal fn Job.has_released(self) -> Bool { @release.is_committed() }
 
