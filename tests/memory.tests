@@ -1,6 +1,7 @@
 // A pool shrinks when the host is short of memory, so its handlers mustn't take up much of that.
-import hugepool { FakeHost, HandlerError, Host, Page, Pool }
+import hugepool { FakeHost, HandlerError, Host, Page, Pool, Release }
 import runs
+import sim
 import tasks
 
 const page_count = 2_000
@@ -27,5 +28,60 @@ test "a handler can hold a table of every page's guest" {
     })
 
     for page in pages { expect pool.free(page) == :released }
+  })
+}
+
+// Far more than the pool needs for its own records in one call.
+const notes_size = 1 << 20
+
+// Nothing provides this, so each run of a handler gets a generated answer.
+port Script {
+  next() -> Outcome
+}
+
+data Outcome { commits: Bool, is_failure: Bool }
+
+fn scripted(edit release: Release, notes: Str) {
+  outcome = Script.next()
+  if outcome.commits { release.commit() }
+  if outcome.is_failure { fail HandlerError { reason: notes.first_bytes(1) } }
+}
+
+const max_pages = 20
+
+type PageCount = Int where 0 <= it <= max_pages
+type Step = set_target(PageCount) | acquire(PageCount) | free(PageCount) | retry
+
+fn take_step(edit pool: Pool, edit lent: List<Page>, step: Step, notes: Text) {
+  match step {
+    :set_target(target) =>
+      _ = pool.set_target(target, (edit release) => { scripted(edit release, notes) })
+    :acquire(count) => for _ in 0..count {
+      if pool.acquire() is some(page) { lent.push(page) }
+    }
+    :free(count) => for _ in 0..count {
+      if lent.pop() is some(page) {
+        _ = pool.free(page) catch e { panic("{e}") }
+      }
+    }
+    :retry => _ = pool.retry()
+  }
+}
+
+const all_busy: List<Step> = [:set_target(max_pages), :acquire(max_pages)]
+
+test "the pool copies a handler at most once, however many pages it's for" (steps: List<Step>) {
+  notes = "x".repeat(notes_size)
+  runs.keeping(() => {
+    var pool = Pool.new(), lent = List<Page>()
+    for step in all_busy + steps {
+      copies = sim.bytes_allocated(() => take_step(edit pool, edit lent, step, notes)) / notes_size
+
+      // One copy is the caller's own, which it makes by writing the closure.
+      expect copies <= if step is :set_target(_) { 2 } else { 0 }
+    }
+
+    expect sim.bytes_allocated(() => _ = pool.surplus_pages()) < notes_size
+    _ = pool.close()
   })
 }
