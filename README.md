@@ -70,13 +70,14 @@ demo/main.stet is a longer program, with a balancer and a withdrawn mark.
 - **One task owns a pool.** `free` and `retry` wait for their handlers, so give a handler's waits a time limit. Other tasks can send the owner messages, as in tests/faults.tests.
 - **For your own tests,** `FakeHost.new(capacity)` provides `Host`.
 
-A call takes constant time, on average, for each page that it handles.
+A call takes constant time, on average, for each page that it handles. A shrink also keeps one copy of what its handler captures, until the last of its pages is done with it. If you give a large table to many shrinks, wrap it in `Frozen.of` so that they share it.
 
 ## What's proved
 For a pool of any size, after every call:
 - Free, busy and surplus pages add up to the pool's size, and no page is in two of those states.
 - The pool's count of released pages, plus those that are still surplus, never exceeds the sum of the reductions that were asked for.
 - Each surplus page has one unused mark, which can only release that page, and keeps the handler that it was marked with. A handler whose page has been released has no mark, so it can't release again.
+- A handler is kept for just as long as it has a page that's surplus, or a retry that's due.
 
 For each call:
 - **`set_target`,** when it lowers the target, releases only free pages, and marks busy ones only for the rest of the reduction. When it raises the target, it withdraws marks, first those of pages that were already freed. It allocates only when no mark is left, and falls short only if the host has run out. The pages that leave the pool are the ones that the host got back, and the new ones came from the host. It takes no page from a guest, and runs no handler.
@@ -107,4 +108,4 @@ The pool panics if either of these is false:
 
 Those are tested against a plain model, with 5 pages and with 250 (tests/model.tests). The first is also tested by simulating guests and an operator that race while a balancer fails (tests/faults.tests).
 
-test/full_size.stet takes a million pages through a shrink, which is the only check of the time that calls take. test/misuse.sh checks that a program which drops a pool, or copies, forges or redirects a release, doesn't compile. `stet test --scripts` runs both.
+tests/memory.tests checks that no call copies a handler for each page. test/full_size.stet takes a million pages through a shrink, which is the only check of the time that calls take. test/misuse.sh checks that a program which drops a pool, or copies, forges or redirects a release, doesn't compile. `stet test --scripts` runs both.

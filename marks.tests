@@ -1,6 +1,7 @@
 import runs
 import sim
 import tasks
+import ./handlers { Handlers }
 import ./hugepool { FakeHost }
 
 with Host = FakeHost.new(1)
@@ -14,10 +15,12 @@ fn replace_release(edit release: Release, page: Page) {
 fn run_replacing(page: Page, has_released: Bool) {
   runs.keeping(() => {
     own_page = Host.allocate() else panic("the host has one page")
-    var job = Job.new(own_page, (edit release) => replace_release(edit release, page))
+    var handlers = Handlers.new()
+    id = handlers.add((edit release) => replace_release(edit release, page), job_count: 1)
+    var job = Job.new(own_page, id)
     if has_released { job.release.commit() }
-    _ = job.run()
-    job.discard()
+    _ = job.run(handlers)
+    job.discard(edit handlers)
   })
 }
 

@@ -53,8 +53,16 @@ fn verify(is_true: Bool, what: Str) {
 fn shrink(edit pool: Pool) {
   verify(pool.set_target(page_count, handler).allocated == page_count, "the pool fills")
   pages = List.filled_by(3 * quarter, _ => pool.acquire() else panic("a page is free"))
+
+  // No call may take time or memory for each page in proportion to what the handler holds.
+  lent = Set.of(pages)
+  resize = pool.set_target(0, (edit release) => {
+    verify(lent.has(release.page), "a handler's page was a guest's")
+    handler(edit release)
+  })
+
   verify(
-    pool.set_target(0, handler) == Resize { released: quarter, marked: 3 * quarter },
+    resize == Resize { released: quarter, marked: 3 * quarter },
     "free pages go back, and busy ones are marked",
   )
 
@@ -64,7 +72,7 @@ fn shrink(edit pool: Pool) {
   }
 
   surplus = pool.surplus_pages().sorted()
-  verify(surplus.size == 2 * quarter and Set.of(pages).has_all(Set.of(surplus)), "marks are listed")
+  verify(surplus.size == 2 * quarter and lent.has_all(Set.of(surplus)), "marks are listed")
   for page in surplus {
     freed = pool.free(page) catch e { panic("{e}") }
     verify(freed == :failed(failure_of(page)), "each handler fails")

@@ -34,9 +34,10 @@ test "a handler can hold a table of every page's guest" {
 // Far more than the pool needs for its own records in one call.
 const notes_size = 1 << 20
 
-// Nothing provides this, so each run of a handler gets a generated answer.
+// Says what each run of a handler does. If nothing provides it, the answers are generated.
 port Script {
   next() -> Outcome
+  set(outcome: Outcome)
 }
 
 data Outcome { commits: Bool, is_failure: Bool }
@@ -83,5 +84,41 @@ test "the pool copies a handler at most once, however many pages it's for" (step
 
     expect sim.bytes_allocated(() => _ = pool.surplus_pages()) < notes_size
     _ = pool.close()
+  })
+}
+
+shared type Repeating { outcome: Outcome }
+
+Repeating is Script {
+  fn next(self) -> Outcome { @outcome }
+
+  fn set(edit self, outcome: Outcome) { @outcome = outcome }
+}
+
+const success = Outcome { commits: true, is_failure: false }
+const two_marks: List<Step> = [:set_target(2), :acquire(2), :set_target(0)]
+
+// Between them, these end marks and handlers in each way that a pool can while it's open.
+const endings: List<List<Step>> = [
+  [:set_target(2)],
+  [:free(2), :retry],
+  [:free(2), :set_target(2), :retry],
+]
+
+test "a handler is dropped once none of its pages needs it"
+    with Script = Repeating { outcome: success } {
+  on_free = Outcome { commits: each(false, true), is_failure: each(false, true) }
+  ending = endings[each(0..endings.size)]
+  with_little_memory(busy: 0, (edit pool, _) => {
+    notes = "x".repeat(notes_size)
+    var lent = List<Page>()
+    for _ in 0..2 * memory_limit / notes_size {
+      for step in two_marks + ending {
+        Script.set(if step is :retry { success } else { on_free })
+        take_step(edit pool, edit lent, step, notes)
+      }
+
+      expect pool.counts().surplus == 0 and pool.retries_due() == 0
+    }
   })
 }
