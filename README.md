@@ -80,7 +80,7 @@ For a pool of any size, after every call:
 - A handler is kept for just as long as it has a page that's surplus, or a retry that's due.
 
 For each call:
-- **`set_target`,** when it lowers the target, releases only free pages, and marks busy ones only for the rest of the reduction. When it raises the target, it withdraws marks, first those of pages that were already freed. It allocates only when no mark is left, and falls short only if the host has run out. The pages that leave the pool are the ones that the host got back, and the new ones came from the host. It takes no page from a guest, and runs no handler.
+- **`set_target`,** when it lowers the target, releases only free pages, and marks busy ones only for the rest of the reduction. When it raises the target, it withdraws marks, first those of pages that were already freed. It allocates only when no mark is left, and falls short only if the host has run out. It makes marks only in a shrink, and withdraws them only in a raise. The pages that leave the pool are the ones that the host got back, and the new ones came from the host. It takes no page from a guest, and runs no handler.
 - **`acquire`** returns a free page if there is one, and never one that's surplus or that a guest has.
 - **`free`** fails just when no guest has the page, and then changes nothing. If the page has no mark, as after a withdrawal, it runs no handler and keeps the page. Otherwise it runs a handler once, and reports that handler's error, if any, with this page. The page leaves the pool and is counted just when the answer says that it was released.
 - **`retry`** runs as many handlers as were due, and returns the failures of those runs. They name the pages of the handlers that are still due, and say which of those have been released. It leaves free pages and guests' pages alone.

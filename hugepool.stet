@@ -191,6 +191,10 @@ pub fn Pool.set_target(edit self, target: Size, handler: Handler) -> Resize uses
   // The pages that it marks get this handler, and the other surplus ones keep theirs.
   claim @marks_only_with(handler, old self)
 
+  // Marks don't move, since it only makes them in a shrink and only withdraws them in a raise.
+  claim if lowered_by == 0 { Job.new never called }
+  claim Job.withdraw.calls.size == result.withdrawn
+
   // Stalled pages' marks are withdrawn first, and a handler that has released its page stays due.
   claim @stalled.size == max(old @stalled.size - result.withdrawn, 0)
   claim identical(@unfinished, old @unfinished)
@@ -401,6 +405,17 @@ fn Pool.shrink_by(edit self, count: Size, handler: Handler) -> Resize {
 
 fn Pool.grow_by(edit self, count: Size) -> Resize {
   claim @target() == (old self).target() + count - result.missing
+  claim result.withdrawn == min(count, (old self).surplus())
+  claim Job.withdraw.calls.size == result.withdrawn
+  claim result.withdrawn + result.allocated + result.missing == count
+  claim result.released == 0 and result.marked == 0
+  claim if result.missing > 0 { Host.allocate returned none }
+  claim @surplus() == (old self).surplus() - result.withdrawn
+  claim @stalled.size == max(old @stalled.size - result.withdrawn, 0)
+  claim every page: Page { @is_in_use(page) == (old self).is_in_use(page) }
+  claim every page, job in @marked { holds(old @marked, page, job) }
+  claim every page, job in @stalled { holds(old @stalled, page, job) }
+  claim @handlers.replaces_none_of(old @handlers)
   claim every page: Page {
     @has(page) == ((old self).has(page) or Host.allocate returned some(page))
   }
@@ -409,6 +424,7 @@ fn Pool.grow_by(edit self, count: Size) -> Resize {
   for done in 0..withdrawn {
     invariant @keeps_pages_of(old self) and @target() == (old self).target() + done
     invariant @stalled.size == max(old @stalled.size - done, 0)
+    invariant Job.withdraw.calls.size == done
     invariant every page, job in @marked { holds(old @marked, page, job) }
     invariant every page, job in @stalled { holds(old @stalled, page, job) }
     invariant @handlers.replaces_none_of(old @handlers)

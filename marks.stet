@@ -54,6 +54,7 @@ internal fn Job.run(edit self, handlers: Handlers) -> Failed? {
   claim @page() == (old self).page() and @handler_id == old @handler_id
   claim never uses Host except [Release.commit, self]
   claim if (old self).is_spent() or result is none { @is_spent() }
+  claim if result is none { Release.commit called }
   claim if result is some(failed) { failed.page == @page() and failed.is_released == @is_spent() }
 
   // The handler runs once, and its failure is neither hidden nor made up.
