@@ -64,8 +64,9 @@ demo/main.stet is a longer program, with a balancer and a withdrawn mark.
 | `counts()`, `target()`, `surplus_pages()`, `total_reduction`, `total_released` | Say how the pool stands. |
 | `close()` | Withdraws the remaining marks, and hands you the pool's pages. A program that could drop a pool without closing it doesn't compile. |
 
-- **Release a page with `release.commit()`,** and never by calling `Host.release` yourself. The page stays surplus until then, so put anything that has to succeed first, such as wiping it, before the commit. If a handler succeeds without committing, the pool commits for it.
-- **A retry runs the whole handler again.** Only the commit is sure to happen once, so the rest should be safe to repeat. `release.is_committed()` says whether an earlier run got that far.
+- **Release a page with `release.commit()`,** and never by calling `Host.release` yourself. The page stays surplus until then. If a handler succeeds without committing, the pool commits for it.
+- **A retry runs the whole handler again.** Only the commit is sure to happen once, so the rest should be safe to repeat. If `release.is_committed()` is true, leave the page's memory alone, since the host or another guest may have it by now.
+- **Wipe a page before you call `free`,** and not in a handler. A page that's free when the pool shrinks goes back with no handler, and a raise can give a guest a page whose handler failed.
 - **Keep the pool inside `runs.keeping` or `runs.scope`,** and provide `Host` and your handlers' ports outside it, from shared types.
 - **One task owns a pool.** `free` and `retry` wait for their handlers, so give a handler's waits a time limit. Other tasks can send the owner messages, as in tests/faults.tests.
 - **For your own tests,** `FakeHost.new(capacity)` provides `Host`.

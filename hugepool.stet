@@ -32,7 +32,7 @@ pub port Host {
 
 // Runs when a guest frees a surplus page, and releases it by calling `commit`. If it returns
 // without doing so, the page is released for it. If it fails, `Pool.retry` runs it again from the
-// start, with the same Release.
+// start, with the same Release. Once that's committed, the page's memory may be someone else's.
 pub type Handler = later fn(edit Release) fails HandlerError
 
 pub data HandlerError { reason: Text }
@@ -144,7 +144,8 @@ pub fn Pool.counts(self) -> Counts {
   Counts { size: @size, free: @free_pages.size, busy: @busy_pages.size, surplus: @surplus() }
 }
 
-// Lists the surplus pages, for a caller that wants to ask its guests to give them up.
+// Lists the surplus pages, for a caller that wants to ask its guests to give them up. That includes
+// any that were freed, but whose handlers failed before releasing them.
 pub fn Pool.surplus_pages(self) -> List<Page> {
   claim every page: Page {
     result.has(page) == (@marked.has(page) or @stalled.has(page))
