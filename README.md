@@ -93,9 +93,10 @@ For each call:
 The compiler also checks that no mark is copied or dropped, so each ends as one release or is withdrawn.
 
 ### Where the proofs stop
-- They don't see inside your handlers or your host. They take it that a handler releases only by `commit`, and that the pool and its handlers are given the same `Host`.
+- They don't see inside your handlers or your host. They take it that a handler releases only by `commit`, and that the pool and its handlers are given the same `Host`. Nothing checks either: a handler that calls `Host.release` has its page released twice, and a second `Host` is given pages that it never lent.
+- "Runs a handler" is proved as far as `Job.call_handler`. That its two lines call the stored handler, and pass on its error, is only tested.
 - The host's calls aren't counted across a handler. The link between the count and the host is the mark, which ends either in `Mark.commit` or in `Mark.withdraw`. Only marks.stet could add a third way, and no claim would notice if it did, so review any code there that takes a `Mark` apart.
-- They say nothing about the pool after a panic. One in a handler loses the pool along with its marks.
+- They say nothing about the pool after a panic. One in a handler loses the pool along with its marks, so run any part of a handler that might panic in `tasks.isolated`, and fail if it does.
 
 ## What's checked at run time
 The pool panics if either of these is false:
