@@ -292,6 +292,8 @@ pub fn Pool.retry(edit self) -> List<Failed> uses Host, tasks {
   // Only pages that were stalled can leave the pool.
   claim @keeps_all_but_retries_of(old self)
   claim every page, job in @stalled { holds(old @stalled, page, job) }
+
+  // Pool claims this of every method, but the prover only finds it here if it's repeated.
   claim @handlers.replaces_none_of(old @handlers)
 
   // It runs as many handlers as were due, and returns just the failures of those runs.
@@ -472,6 +474,8 @@ fn Pool.withdraw_mark(edit self) {
 // Runs a stalled page's handler. The page leaves the pool as soon as it's released, even if the
 // handler then fails.
 fn Pool.run_stalled(edit self, page: Page) -> Failed? {
+  claim @keeps_target_of(old self) and @handlers.replaces_none_of(old @handlers)
+
   var job = @stalled.swap_remove(page) else panic("the page is stalled")
   failed = job.run(@handlers)
   if not job.has_released() {
@@ -485,7 +489,8 @@ fn Pool.run_stalled(edit self, page: Page) -> Failed? {
   failed
 }
 
-// Runs a handler whose page has already left the pool.
+// Runs a handler whose page has already left the pool. This takes just the fields that it needs,
+// since the pool's claims don't hold while `retry` has the due jobs.
 fn run_unfinished(take due: Job, edit unfinished: List<Job>, edit handlers: Handlers) -> Failed? {
   proved require due.is_spent()
 
