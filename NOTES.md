@@ -1,11 +1,7 @@
 # Notes
 
 ## Open questions
-- **Should a mark move to a page that's freed sooner?** The spec marks particular pages, so marks stay where they are. If a guest frees an unmarked page while other pages are surplus, that page stays in the pool as a free one. The shrink finishes only when the marked pages are freed.
-- **What does closing a pool do with its pages?** The spec doesn't say. Releasing them would exceed the reduction that was asked for, so closing withdraws the marks, releases nothing, and hands the pages to the caller.
-- **Should a raise withdraw the mark of a handler that has already run and failed?** It does, since the spec says that outstanding marks are withdrawn. But the handler isn't told, so a balancer that it had notified still expects the page. The alternative is to let such a handler finish, and allocate another page.
 - **Should `free` know which guest is calling?** A page is known only by its number. So if a guest frees a page twice, and another got it in between, the second `free` takes it from that guest, and a third guest can be given it. Having `acquire` return a lease that `free` uses up would stop that, but changes the interface.
-- **Should a panic in a handler count as a failure?** It doesn't. It ends the task that owns the pool, and the marks are lost without being released or withdrawn.
 - **Should the pool stop a handler from calling `Host.release` itself?** It only tells users not to, and such a page is released twice. Having `Host.release` take a value that only the pool can make would stop that, but changes the interface.
 
 ## What must always hold
@@ -20,7 +16,10 @@
 ## Other rules
 - The target is the number of free and busy pages. If the host runs out during a raise, the target stays at what the pool got, so a later call with a larger number is a raise.
 - The pool chooses which busy pages to mark, and promises no order.
-- A raise first withdraws the marks of pages that were freed but whose handlers failed before releasing them. Those pages become free, and their handlers aren't retried.
+- A mark stays on its page, even if an unmarked page is freed sooner. That page stays in the pool as a free one, and the shrink finishes only when the marked pages are freed.
+- A raise first withdraws the marks of pages that were freed but whose handlers failed before releasing them. Those pages become free, and their handlers are neither retried nor told.
 - A release can't be withdrawn. A handler that failed after its release is still retried after a raise.
 - Free pages that go back at once have no handler.
-- Closing a pool drops the handlers that are waiting for a retry, and lists the pages that those had already released.
+- Closing a pool withdraws its marks, releases nothing, and hands the pages to the caller. It drops the handlers that are waiting for a retry, and lists the pages that those had already released.
+- A panic in a handler is a bug in the user's program, and ends the pool. Its marks are lost, without being released or withdrawn.
+- Giving one pool a second host is a bug in the user's program too.
