@@ -1,0 +1,117 @@
+// Frees arrive as messages, so one may come again at any time.
+import hugepool { Counts, FakeHost, HandlerError, Host, NotInUse, Page, Pool, Release, Resize }
+import runs
+
+with Host = FakeHost.new(4)
+
+// Handlers tell this that they've run.
+port Witness {
+  ran()
+}
+
+fn succeeding(edit release: Release) {
+  Witness.ran()
+  release.commit()
+}
+
+fn failing(edit _release: Release) {
+  Witness.ran()
+  fail HandlerError { reason: "the balancer is down" }
+}
+
+fn with_pool(target: Size, check: scope fn(edit Pool)) {
+  runs.keeping(() => {
+    var pool = Pool.new()
+    _ = pool.set_target(target, succeeding)
+    check(edit pool)
+    _ = pool.close()
+  })
+}
+
+fn acquire_page_1(edit pool: Pool) -> Page {
+  page = pool.acquire() else panic("no page is free")
+  expect page == Page(1)
+  page
+}
+
+const refusal = NotInUse { page: Page(1) }
+
+test "a repeated free doesn't take the page from its next guest" {
+  with_pool(target: 1, (edit pool) => {
+    a = acquire_page_1(edit pool)
+    expect pool.free(a) == :kept
+    b = acquire_page_1(edit pool)
+
+    expect pool.free(a) fails refusal
+    expect pool.counts() == Counts { size: 1, busy: 1 } and pool.acquire() is none
+    expect pool.free(b) == :kept
+  })
+}
+
+test "a repeated free doesn't release the next guest's marked page" {
+  with_pool(target: 1, (edit pool) => {
+    a = acquire_page_1(edit pool)
+    expect pool.free(a) == :kept
+    b = acquire_page_1(edit pool)
+    expect pool.set_target(0, succeeding) == Resize { marked: 1 }
+
+    expect pool.free(a) fails refusal
+    expect Witness.ran never called and Host.release never called
+    expect pool.counts() == Counts { size: 1, surplus: 1 }
+    expect pool.free(b) == :released and pool.total_released == 1
+  })
+}
+
+test "a repeated free is refused after its page has left the pool and come back" {
+  with_pool(target: 1, (edit pool) => {
+    a = acquire_page_1(edit pool)
+    _ = pool.set_target(0, succeeding)
+    expect pool.free(a) == :released
+    _ = pool.set_target(1, succeeding)
+    b = acquire_page_1(edit pool)
+
+    expect pool.free(a) fails refusal
+    expect pool.free(b) == :kept
+  })
+}
+
+test "a free can't be repeated even if its handler failed" {
+  with_pool(target: 1, (edit pool) => {
+    a = acquire_page_1(edit pool)
+    _ = pool.set_target(0, failing)
+    expect pool.free(a) is :failed(failed) and not failed.is_released
+
+    expect pool.free(a) fails refusal
+    expect Witness.ran.calls.size == 1 and pool.retries_due() == 1
+
+    expect pool.set_target(1, succeeding) == Resize { withdrawn: 1 }
+    _ = acquire_page_1(edit pool)
+    expect pool.free(a) fails refusal
+    expect pool.counts() == Counts { size: 1, busy: 1 }
+  })
+}
+
+test "a guest can free its page after a mark has come and gone" {
+  with_pool(target: 2, (edit pool) => {
+    guests = List.filled_by(2, _ => pool.acquire() else panic("no page is free"))
+    expect pool.set_target(0, succeeding) == Resize { marked: 2 }
+    expect pool.set_target(2, succeeding) == Resize { withdrawn: 2 }
+
+    for guest in guests { expect pool.free(guest) == :kept }
+    expect Witness.ran never called
+  })
+}
+
+test "none of a page's 100,000 earlier guests can free it" {
+  with_pool(target: 1, (edit pool) => {
+    earlier = List.filled_by(100_000, _ => {
+      guest = acquire_page_1(edit pool)
+      expect pool.free(guest) == :kept
+      guest
+    })
+
+    latest = acquire_page_1(edit pool)
+    for guest in earlier { expect pool.free(guest) fails refusal }
+    expect pool.free(latest) == :kept
+  })
+}
