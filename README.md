@@ -34,10 +34,10 @@ fn main() {
     runs.keeping(() => {
       var pool = Pool.new()
       _ = pool.set_target(2, on_freed)
-      page = pool.acquire() else panic("the pool has two pages")
+      lease = pool.acquire() else panic("the pool has two pages")
       _ = pool.set_target(0, on_freed)  // One page goes back now, and the busy one is marked.
 
-      freed = pool.free(page) catch _ { panic("the guest had that page") }
+      freed = pool.free(lease) catch _ { panic("this is the lease's first free") }
       if freed is :failed(failed) { Console.print("{failed.error}") }
       Console.print("{pool.retry().size} handlers failed again")
       _ = pool.close()

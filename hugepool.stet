@@ -7,6 +7,7 @@
 pub module
 
 import ./handlers { HandlerId, Handlers }
+import ./leases
 import ./marks { Job }
 
 // A page only goes back to the host as a free page in a shrink, or by using up its mark.
@@ -41,6 +42,7 @@ HandlerError is Shown {
   fn text(self) -> Text { @reason }
 }
 
+pub type Lease = leases.Lease
 pub type Release = marks.Release
 
 pub unique type Pool {
@@ -210,18 +212,20 @@ pub fn Pool.set_target(edit self, target: Size, handler: Handler) -> Resize uses
   }
 }
 
-// Gives a free page to a guest, or returns none if there isn't one.
-pub fn Pool.acquire(edit self) -> Page? {
+// Leases a free page to a guest, or returns none if there isn't one.
+pub fn Pool.acquire(edit self) -> Lease? {
+  spec leased = result?.page
+
   claim (result is none) == (old @free_pages.size == 0)
-  claim if result is some(page) { (old self).has(page) and not (old self).is_in_use(page) }
+  claim if leased is some(page) { (old self).has(page) and not (old self).is_in_use(page) }
   claim every page: Page {
-    @free_pages.has(page) == ((old @free_pages).has(page) and result != page)
+    @free_pages.has(page) == ((old @free_pages).has(page) and leased != page)
   }
 
   claim identical(@marked, old @marked) and identical(@stalled, old @stalled)
   claim identical(@unfinished, old @unfinished)
   claim every page: Page {
-    @is_in_use(page) == ((old self).is_in_use(page) or result == page)
+    @is_in_use(page) == ((old self).is_in_use(page) or leased == page)
   }
 
   claim @keeps_target_of(old self)
@@ -229,12 +233,14 @@ pub fn Pool.acquire(edit self) -> Page? {
   if @free_pages.is_empty() { return none }
   page = remove_last(edit @free_pages)
   @busy_pages.add(page)
-  page
+  Lease.new(page)
 }
 
 // Takes a page back from its guest, and runs its handler if it's surplus. The guest is done with
 // the page even if the handler fails, so follow that with `retry` and not with another `free`.
-pub fn Pool.free(edit self, page: Page) -> Freed fails NotInUse uses Host, tasks {
+pub fn Pool.free(edit self, lease: Lease) -> Freed fails NotInUse uses Host, tasks {
+  spec page = lease.page
+
   claim fails == not (old self).is_in_use(page)
   claim if fails { fails NotInUse { page } and identical(self, old self) }
   claim every other: Page {
@@ -273,14 +279,14 @@ pub fn Pool.free(edit self, page: Page) -> Freed fails NotInUse uses Host, tasks
   claim @unfinished_pages()
     == (old self).unfinished_pages() + if has_failed and is_released { [page] } else { [] }
 
-  if @busy_pages.swap_remove(page) {
-    @free_pages.add(page)
+  if @busy_pages.swap_remove(lease.page) {
+    @free_pages.add(lease.page)
     return :kept
   }
 
-  job = @marked.swap_remove(page) else fail NotInUse { page }
-  add_job(edit @stalled, page, job)
-  if @run_stalled(page) is some(failed) { :failed(failed) } else { :released }
+  job = @marked.swap_remove(lease.page) else fail NotInUse { page: lease.page }
+  add_job(edit @stalled, lease.page, job)
+  if @run_stalled(lease.page) is some(failed) { :failed(failed) } else { :released }
 }
 
 // Runs each handler that's waiting for a retry once, and returns those that failed again.

@@ -34,16 +34,18 @@ fn fail_next(times: Size) {
   Balancer.is_up.answer_next(true)
 }
 
-// Runs `check` on a pool with that many free and busy pages, and gives it the busy ones.
-fn with_pool(free: Size, busy: Size, check: scope fn(edit Pool, [Page])) {
+// Runs `check` on a pool with that many free and busy pages, and gives it the busy ones' leases.
+fn with_pool(free: Size, busy: Size, check: scope fn(edit Pool, [Lease])) {
   runs.keeping(() => {
     var pool = Pool.new()
     _ = pool.set_target(free + busy, just_release)
-    pages = List.filled_by(busy, _ => pool.acquire() else panic("the host is too small"))
-    check(edit pool, pages)
+    leases = List.filled_by(busy, _ => pool.acquire() else panic("the host is too small"))
+    check(edit pool, leases)
     _ = pool.close()
   })
 }
+
+fn pages_of(leases: [Lease]) -> List<Page> { leases.map(lease => lease.page) }
 
 test "raising the target allocates pages" {
   with_pool(free: 0, busy: 0, (edit pool, _) => {
@@ -61,25 +63,27 @@ test "the target stops at what the host could give" {
 }
 
 test "free pages go back at once" {
-  with_pool(free: 3, busy: 1, (edit pool, pages) => {
+  with_pool(free: 3, busy: 1, (edit pool, leases) => {
     expect pool.set_target(1, just_release) == Resize { released: 3 }
-    expect Host.lent.keys() == pages and Witness.saw never called
+    expect Host.lent.keys() == pages_of(leases) and Witness.saw never called
   })
 }
 
 test "a page goes to one guest at a time" {
-  with_pool(free: 0, busy: 2, (edit pool, pages) => {
-    expect pages[0] != pages[1] and pool.acquire() is none
-    expect pool.free(pages[0]) == :kept
-    expect pool.acquire() == pages[0]
+  with_pool(free: 0, busy: 2, (edit pool, leases) => {
+    expect leases[0].page != leases[1].page and pool.acquire() is none
+    expect pool.free(leases[0]) == :kept
+    expect pool.acquire()?.page == leases[0].page
   })
 }
 
 test "a page that no guest has can't be freed" {
-  with_pool(free: 0, busy: 1, (edit pool, pages) => {
-    expect pool.free(pages[0]) == :kept
-    page = each(pages[0], Page(99))
-    expect pool.free(page) fails NotInUse { page }
+  var from_elsewhere = List<Lease>()
+  with_pool(free: 0, busy: 1, (_, leases) => from_elsewhere.extend(leases))
+  with_pool(free: 0, busy: 1, (edit pool, leases) => {
+    expect pool.free(leases[0]) == :kept
+    lease = each(leases[0], from_elsewhere[0])
+    expect pool.free(lease) fails NotInUse { page: lease.page }
     expect pool.counts() == Counts { size: 1, free: 1 }
   })
 }
@@ -95,42 +99,42 @@ test "a host that allocates a page twice causes a panic" {
 }
 
 test "a busy page is marked, and is released when its guest frees it" {
-  with_pool(free: 1, busy: 2, (edit pool, pages) => {
+  with_pool(free: 1, busy: 2, (edit pool, leases) => {
     expect pool.set_target(0, just_release) == Resize { released: 1, marked: 2 }
-    expect pool.counts() == Counts { size: 2, surplus: 2 } and Host.lent == Set.of(pages)
+    expect pool.counts() == Counts { size: 2, surplus: 2 } and Host.lent == Set.of(pages_of(leases))
 
-    expect pool.free(pages[0]) == :released
-    expect Witness.saw(pages[0], false) called and Witness.saw.calls.size == 1
-    expect pool.counts() == Counts { size: 1, surplus: 1 } and Host.lent.keys() == [pages[1]]
-    expect pool.free(pages[0]) fails NotInUse { .. }
+    expect pool.free(leases[0]) == :released
+    expect Witness.saw(leases[0].page, false) called and Witness.saw.calls.size == 1
+    expect pool.counts() == Counts { size: 1, surplus: 1 } and Host.lent.keys() == [leases[1].page]
+    expect pool.free(leases[0]) fails NotInUse { .. }
   })
 }
 
 test "a page that wasn't marked stays in the pool" {
-  with_pool(free: 0, busy: 2, (edit pool, pages) => {
+  with_pool(free: 0, busy: 2, (edit pool, leases) => {
     expect pool.set_target(1, just_release) == Resize { marked: 1 }
-    expect pool.free(pages[0]) == :kept
+    expect pool.free(leases[0]) == :kept
     expect pool.counts() == Counts { size: 2, free: 1, surplus: 1 }
   })
 }
 
 test "a page is released once, however often its handler commits" {
   commits = each(0..3)
-  with_pool(free: 0, busy: 1, (edit pool, pages) => {
+  with_pool(free: 0, busy: 1, (edit pool, leases) => {
     _ = pool.set_target(0, (edit release) => {
       for _ in 0..commits { release.commit() }
     })
 
-    expect pool.free(pages[0]) == :released and Host.release.calls.size == 1
+    expect pool.free(leases[0]) == :released and Host.release.calls.size == 1
   })
 }
 
 test "each page keeps the handler of the shrink that marked it" {
-  with_pool(free: 0, busy: 2, (edit pool, pages) => {
+  with_pool(free: 0, busy: 2, (edit pool, leases) => {
     _ = pool.set_target(1, just_release)
     _ = pool.set_target(0, (edit release) => release.commit())
-    expect pool.free(pages[0]) == :released and Witness.saw never called
-    expect pool.free(pages[1]) == :released and Witness.saw(pages[1]) called
+    expect pool.free(leases[0]) == :released and Witness.saw never called
+    expect pool.free(leases[1]) == :released and Witness.saw(leases[1].page) called
   })
 }
 
@@ -138,9 +142,9 @@ test "closing hands over the pages, and runs no handler" {
   closed = runs.keeping(() => {
     var pool = Pool.new()
     _ = pool.set_target(2, just_release)
-    pages = List.filled_by(2, _ => pool.acquire() else panic("the host is too small"))
+    leases = List.filled_by(2, _ => pool.acquire() else panic("the host is too small"))
     _ = pool.set_target(1, just_release)
-    expect pool.free(pages[0]) == :kept
+    expect pool.free(leases[0]) == :kept
     pool.close()
   })
 
@@ -158,30 +162,30 @@ test "raising the target withdraws marks before it allocates" {
 }
 
 test "a withdrawn mark's handler does nothing when the page is freed" {
-  with_pool(free: 0, busy: 1, (edit pool, pages) => {
+  with_pool(free: 0, busy: 1, (edit pool, leases) => {
     _ = pool.set_target(0, just_release)
     _ = pool.set_target(1, just_release)
-    expect pool.free(pages[0]) == :kept
+    expect pool.free(leases[0]) == :kept
     expect Witness.saw never called and Host.release never called
   })
 }
 
 test "marking a page again doesn't revive its withdrawn handler" {
-  with_pool(free: 0, busy: 1, (edit pool, pages) => {
+  with_pool(free: 0, busy: 1, (edit pool, leases) => {
     _ = pool.set_target(0, just_release)
     _ = pool.set_target(1, just_release)
     _ = pool.set_target(0, (edit release) => release.commit())
-    expect pool.free(pages[0]) == :released
+    expect pool.free(leases[0]) == :released
     expect Witness.saw never called and Host.release.calls.size == 1
   })
 }
 
 test "a handler that fails after releasing its page doesn't release it again" {
   fail_next(2)
-  with_pool(free: 0, busy: 1, (edit pool, pages) => {
+  with_pool(free: 0, busy: 1, (edit pool, leases) => {
     _ = pool.set_target(0, (edit release) => flaky(edit release, commits_first: true))
-    failed = Failed { page: pages[0], is_released: true, error: down }
-    expect pool.free(pages[0]) == :failed(failed)
+    failed = Failed { page: leases[0].page, is_released: true, error: down }
+    expect pool.free(leases[0]) == :failed(failed)
     expect pool.counts() == Counts {} and pool.retries_due() == 1
 
     expect pool.retry() == [failed]
@@ -194,11 +198,11 @@ test "a handler that fails after releasing its page doesn't release it again" {
 
 test "a page stays surplus until a run of its handler releases it" {
   fail_next(2)
-  with_pool(free: 0, busy: 1, (edit pool, pages) => {
+  with_pool(free: 0, busy: 1, (edit pool, leases) => {
     _ = pool.set_target(0, (edit release) => flaky(edit release, commits_first: false))
-    failed = Failed { page: pages[0], is_released: false, error: down }
-    expect pool.free(pages[0]) == :failed(failed)
-    expect pool.free(pages[0]) fails NotInUse { .. }
+    failed = Failed { page: leases[0].page, is_released: false, error: down }
+    expect pool.free(leases[0]) == :failed(failed)
+    expect pool.free(leases[0]) fails NotInUse { .. }
     expect pool.retry() == [failed]
     expect pool.counts() == Counts { size: 1, surplus: 1 } and pool.acquire() is none
     expect Host.release never called
@@ -210,34 +214,34 @@ test "a page stays surplus until a run of its handler releases it" {
 
 test "a retry doesn't release a page that the host has given to the pool again" {
   fail_next(1)
-  with_pool(free: 0, busy: 1, (edit pool, pages) => {
+  with_pool(free: 0, busy: 1, (edit pool, leases) => {
     _ = pool.set_target(0, (edit release) => flaky(edit release, commits_first: true))
-    expect pool.free(pages[0]) is :failed(_)
+    expect pool.free(leases[0]) is :failed(_)
     expect pool.set_target(1, just_release) == Resize { allocated: 1 }
-    expect pool.acquire() == pages[0]
+    expect pool.acquire()?.page == leases[0].page
     _ = pool.set_target(0, just_release)
 
     expect pool.retry().is_empty()
-    expect Host.lent.keys() == pages and pool.counts() == Counts { size: 1, surplus: 1 }
+    expect Host.lent.keys() == pages_of(leases) and pool.counts() == Counts { size: 1, surplus: 1 }
   })
 }
 
 test "a stalled page's mark is withdrawn first, and its handler isn't retried" {
-  with_pool(free: 0, busy: 2, (edit pool, pages) => {
+  with_pool(free: 0, busy: 2, (edit pool, leases) => {
     _ = pool.set_target(0, (edit _release) => fail down)
-    expect pool.free(pages[1]) is :failed(_)
+    expect pool.free(leases[1]) is :failed(_)
     expect pool.set_target(1, just_release) == Resize { withdrawn: 1 }
     expect pool.retries_due() == 0 and pool.retry().is_empty()
-    expect pool.acquire() == pages[1] and Host.release never called
+    expect pool.acquire()?.page == leases[1].page and Host.release never called
   })
 }
 
 test "one handler's failure doesn't hold up another's retry" {
   for _ in 0..2 { Balancer.is_up.answer_next(false) }
   fail_next(1)
-  with_pool(free: 0, busy: 2, (edit pool, pages) => {
+  with_pool(free: 0, busy: 2, (edit pool, leases) => {
     _ = pool.set_target(0, (edit release) => flaky(edit release, commits_first: false))
-    for page in pages { expect pool.free(page) is :failed(_) }
+    for lease in leases { expect pool.free(lease) is :failed(_) }
     expect pool.retry().size == 1
     expect pool.counts() == Counts { size: 1, surplus: 1 }
   })
@@ -248,10 +252,10 @@ test "closing reports the handlers that never succeeded" {
   closed = runs.keeping(() => {
     var pool = Pool.new()
     _ = pool.set_target(2, just_release)
-    pages = List.filled_by(2, _ => pool.acquire() else panic("the host is too small"))
+    leases = List.filled_by(2, _ => pool.acquire() else panic("the host is too small"))
     _ = pool.set_target(1, (edit release) => flaky(edit release, commits_first: true))
     _ = pool.set_target(0, (edit release) => flaky(edit release, commits_first: false))
-    for page in pages { expect pool.free(page) is :failed(_) }
+    for lease in leases { expect pool.free(lease) is :failed(_) }
     pool.close()
   })
 

@@ -1,6 +1,6 @@
 // Shrinks a pool while three guests are using it. The balancer misses its first message, so one
 // handler has to be retried.
-import hugepool { HandlerError, Host, Page, Pool, Release }
+import hugepool { HandlerError, Host, Lease, Page, Pool, Release }
 import runs
 
 // A real host would map and unmap memory here.
@@ -40,9 +40,9 @@ fn set_target(edit pool: Pool, target: Size) {
   print_counts(pool)
 }
 
-fn free(edit pool: Pool, page: Page) {
-  Console.print("A guest frees page {page}.")
-  if pool.free(page) is :failed(failed) { Console.print("  handler: {failed.error}") }
+fn free(edit pool: Pool, lease: Lease) {
+  Console.print("A guest frees page {lease.page}.")
+  if pool.free(lease) is :failed(failed) { Console.print("  handler: {failed.error}") }
   print_counts(pool)
 }
 
@@ -55,16 +55,16 @@ fn operate(edit pool: Pool) {
   set_target(edit pool, 4)
 
   Console.print("Three guests take a page each.")
-  pages = List.filled_by(3, _ => pool.acquire() else panic("the pool has four pages"))
+  leases = List.filled_by(3, _ => pool.acquire() else panic("the pool has four pages"))
   set_target(edit pool, 1)
-  free(edit pool, pages[2])
+  free(edit pool, leases[2])
 
   Console.print("The failed handler is retried.")
   for failed in pool.retry() { Console.print("  handler: {failed.error}") }
 
   // This withdraws the other mark, so its page stays in the pool when it's freed.
   set_target(edit pool, 2)
-  free(edit pool, pages[1])
+  free(edit pool, leases[1])
 }
 
 fn main() {

@@ -52,10 +52,11 @@ fn verify(is_true: Bool, what: Str) {
 // Leaves a quarter of the pages with their guests, and releases the rest.
 fn shrink(edit pool: Pool) {
   verify(pool.set_target(page_count, handler).allocated == page_count, "the pool fills")
-  pages = List.filled_by(3 * quarter, _ => pool.acquire() else panic("a page is free"))
+  leases = List.filled_by(3 * quarter, _ => pool.acquire() else panic("a page is free"))
+  lease_of = Map.of(leases, lease => (lease.page, lease))
 
   // No call may take time or memory for each page in proportion to what the handler holds.
-  lent = Set.of(pages)
+  lent = Set.of(lease_of.keys())
   resize = pool.set_target(0, (edit release) => {
     verify(lent.has(release.page), "a handler's page was a guest's")
     handler(edit release)
@@ -74,7 +75,7 @@ fn shrink(edit pool: Pool) {
   surplus = pool.surplus_pages().sorted()
   verify(surplus.size == 2 * quarter and lent.has_all(Set.of(surplus)), "marks are listed")
   for page in surplus {
-    freed = pool.free(page) catch e { panic("{e}") }
+    freed = pool.free(lease_of[page]) catch e { panic("{e}") }
     verify(freed == :failed(failure_of(page)), "each handler fails")
   }
 

@@ -1,13 +1,14 @@
 #!/bin/sh
-# The proofs rest on marks that can't be dropped, copied or forged. This checks that the compiler
-# refuses a user's program that tries, and for the right reason.
+# The proofs rest on marks that can't be dropped, copied or forged, and on leases that can't be
+# forged or altered. This checks that the compiler refuses a user's program that tries, and for the
+# right reason.
 set -eu
 
 mkdir -p tmp
 trap 'rm -f tmp/misuse.stet' EXIT
 
 refuses() {
-  printf 'import hugepool { Host, Page, Pool, Release }\n%s\n' "$2" > tmp/misuse.stet
+  printf 'import hugepool { Host, Lease, Page, Pool, Release }\n%s\n' "$2" > tmp/misuse.stet
   if report=$(stet check tmp/misuse.stet 2>&1); then
     echo "This was accepted: $2"
     exit 1
@@ -25,3 +26,9 @@ refuses unmet-trait 'pub fn twin(edit release: Release) -> Release { copy releas
 refuses move-borrowed 'pub fn keep(edit release: Release) -> Release { take release }'
 refuses private-field 'pub fn forge(page: Page) -> Release { Release { page, mark: none } }'
 refuses private-field 'pub fn redirect(edit release: Release) { release.page = Page(1) }'
+
+refuses type-mismatch 'pub fn by_number(edit pool: Pool) { _ = pool.free(Page(1)) }'
+refuses private-field 'pub fn forge(page: Page) -> Lease { Lease { page } }'
+refuses not-public 'pub fn forge(page: Page) -> Lease { Lease.new(page) }'
+refuses private-field 'pub fn redirect(edit lease: Lease) { lease.page = Page(1) }'
+refuses private-field 'pub fn redirect(lease: Lease) -> Lease { Lease { ..lease, page: Page(1) } }'

@@ -1,6 +1,6 @@
 // Runs a pool as a real program would: one task owns it, the guests and the operator are other
 // tasks, and the handlers wait for a balancer whose calls may be lost or late.
-import hugepool { Counts, FakeHost, HandlerError, Host, Page, Pool, Release }
+import hugepool { Counts, FakeHost, HandlerError, Host, Lease, Page, Pool, Release }
 import queue { Queue }
 import runs
 import sim
@@ -22,7 +22,7 @@ FakeBalancer is Balancer {
 
 with Host = FakeHost.new(4), Balancer = FakeBalancer {}, Events = Queue<Event>.new(8)
 
-type Event = freed(Page) | target(Size)
+type Event = freed(Lease) | target(Size)
 
 shared port Events = Queue<Event> { handle }
 
@@ -39,41 +39,41 @@ fn handler(edit release: Release) {
   notify(release.page)
 }
 
-// Lends out four pages, marks them all, and then follows the events. Returns the counts once every
-// handler has succeeded.
-fn own_pool() -> Counts {
+// Follows the events, and then retries until every handler has succeeded.
+fn own_pool(edit pool: Pool) {
+  while queue.pop(events) is :ok(event) {
+    match event {
+      :freed(lease) => _ = pool.free(lease) catch e { panic("{e}") }
+      :target(new) => _ = pool.set_target(new, handler)
+    }
+
+    expect pool.counts().size == Host.lent.size
+  }
+
+  while pool.retries_due() > 0 { _ = pool.retry() }
+}
+
+// Each event comes from a task of its own.
+fn send_events(all: [Event]) {
+  tasks.each_index(all.size, sender => { expect queue.put(events, all[sender]) })
+  queue.close(events)
+}
+
+// Leases four pages and marks them all. Their guests then free them while the operator sets a
+// target.
+fn shrink_and_change_to(target: Size) -> Counts {
   runs.keeping(() => {
     var pool = Pool.new()
     _ = pool.set_target(4, handler)
-    while pool.acquire() is not none {}
+    frees = List.filled_by(4, _ => Event.freed(pool.acquire() else panic("a page is free")))
     _ = pool.set_target(0, handler)
 
-    while queue.pop(events) is :ok(event) {
-      match event {
-        :freed(page) => _ = pool.free(page) catch e { panic("{e}") }
-        :target(new) => _ = pool.set_target(new, handler)
-      }
-
-      expect pool.counts().size == Host.lent.size
-    }
-
-    while pool.retries_due() > 0 { _ = pool.retry() }
+    _ = tasks.all(() => own_pool(edit pool), () => send_events([Event.target(target)] + frees))
     counts = pool.counts()
     _ = pool.close()
     counts
   })
 }
-
-// Four guests free their pages while the operator sets a target.
-fn send_events(target: Size) {
-  tasks.each_index(5, sender => {
-    expect queue.put(events, if sender == 0 { :target(target) } else { :freed(Page(sender)) })
-  })
-
-  queue.close(events)
-}
-
-fn shrink_and_change_to(target: Size) -> Counts { tasks.all(own_pool, () => send_events(target)).0 }
 
 test "whatever the balancer does, each page is released once and the balancer hears of it" {
   counts = simulate(() => shrink_and_change_to(0))

@@ -1,5 +1,7 @@
 // Frees arrive as messages, so one may come again at any time.
-import hugepool { Counts, FakeHost, HandlerError, Host, NotInUse, Page, Pool, Release, Resize }
+import hugepool {
+  Counts, FakeHost, HandlerError, Host, Lease, NotInUse, Page, Pool, Release, Resize,
+}
 import runs
 
 with Host = FakeHost.new(4)
@@ -28,10 +30,10 @@ fn with_pool(target: Size, check: scope fn(edit Pool)) {
   })
 }
 
-fn acquire_page_1(edit pool: Pool) -> Page {
-  page = pool.acquire() else panic("no page is free")
-  expect page == Page(1)
-  page
+fn acquire_page_1(edit pool: Pool) -> Lease {
+  lease = pool.acquire() else panic("no page is free")
+  expect lease.page == Page(1)
+  lease
 }
 
 const refusal = NotInUse { page: Page(1) }
@@ -93,11 +95,11 @@ test "a free can't be repeated even if its handler failed" {
 
 test "a guest can free its page after a mark has come and gone" {
   with_pool(target: 2, (edit pool) => {
-    guests = List.filled_by(2, _ => pool.acquire() else panic("no page is free"))
+    leases = List.filled_by(2, _ => pool.acquire() else panic("no page is free"))
     expect pool.set_target(0, succeeding) == Resize { marked: 2 }
     expect pool.set_target(2, succeeding) == Resize { withdrawn: 2 }
 
-    for guest in guests { expect pool.free(guest) == :kept }
+    for lease in leases { expect pool.free(lease) == :kept }
     expect Witness.ran never called
   })
 }
@@ -105,13 +107,13 @@ test "a guest can free its page after a mark has come and gone" {
 test "none of a page's 100,000 earlier guests can free it" {
   with_pool(target: 1, (edit pool) => {
     earlier = List.filled_by(100_000, _ => {
-      guest = acquire_page_1(edit pool)
-      expect pool.free(guest) == :kept
-      guest
+      lease = acquire_page_1(edit pool)
+      expect pool.free(lease) == :kept
+      lease
     })
 
     latest = acquire_page_1(edit pool)
-    for guest in earlier { expect pool.free(guest) fails refusal }
+    for lease in earlier { expect pool.free(lease) fails refusal }
     expect pool.free(latest) == :kept
   })
 }

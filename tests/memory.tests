@@ -1,5 +1,5 @@
 // A pool shrinks when the host is short of memory, so its handlers mustn't take up much of that.
-import hugepool { FakeHost, HandlerError, Host, Page, Pool, Release }
+import hugepool { FakeHost, HandlerError, Host, Lease, Pool, Release }
 import runs
 import sim
 import tasks
@@ -10,24 +10,24 @@ const memory_limit = 16 << 20
 with Host = FakeHost.new(page_count)
 
 // Runs `check` on a pool whose pages are all busy, and stops it if it takes too much memory.
-fn with_little_memory(busy: Size, check: scope concurrent fn(edit Pool, [Page])) {
+fn with_little_memory(busy: Size, check: scope concurrent fn(edit Pool, [Lease])) {
   tasks.isolated(limits: tasks.Limits { memory: memory_limit }, () => runs.keeping(() => {
     var pool = Pool.new()
     _ = pool.set_target(busy, (edit _release) => {})
-    pages = List.filled_by(busy, _ => pool.acquire() else panic("the host is too small"))
-    check(edit pool, pages)
+    leases = List.filled_by(busy, _ => pool.acquire() else panic("the host is too small"))
+    check(edit pool, leases)
     _ = pool.close()
   }))
 }
 
 test "a handler can hold a table of every page's guest" {
-  with_little_memory(busy: page_count, (edit pool, pages) => {
-    guests = Map.of(pages, page => (page, Int(page) % 16))
+  with_little_memory(busy: page_count, (edit pool, leases) => {
+    guests = Map.of(leases, lease => (lease.page, Int(lease.page) % 16))
     _ = pool.set_target(0, (edit release) => {
       if not guests.has(release.page) { fail HandlerError { reason: "nobody had that page" } }
     })
 
-    for page in pages { expect pool.free(page) == :released }
+    for lease in leases { expect pool.free(lease) == :released }
   })
 }
 
@@ -53,16 +53,16 @@ const max_pages = 20
 type PageCount = Int where 0 <= it <= max_pages
 type Step = set_target(PageCount) | acquire(PageCount) | free(PageCount) | retry
 
-fn take_step(edit pool: Pool, edit lent: List<Page>, step: Step, notes: Text) {
+fn take_step(edit pool: Pool, edit lent: List<Lease>, step: Step, notes: Text) {
   match step {
     :set_target(target) =>
       _ = pool.set_target(target, (edit release) => { scripted(edit release, notes) })
     :acquire(count) => for _ in 0..count {
-      if pool.acquire() is some(page) { lent.push(page) }
+      if pool.acquire() is some(lease) { lent.push(lease) }
     }
     :free(count) => for _ in 0..count {
-      if lent.pop() is some(page) {
-        _ = pool.free(page) catch e { panic("{e}") }
+      if lent.pop() is some(lease) {
+        _ = pool.free(lease) catch e { panic("{e}") }
       }
     }
     :retry => _ = pool.retry()
@@ -74,7 +74,7 @@ const all_busy: List<Step> = [:set_target(max_pages), :acquire(max_pages)]
 test "the pool copies a handler at most once, however many pages it's for" (steps: List<Step>) {
   notes = "x".repeat(notes_size)
   runs.keeping(() => {
-    var pool = Pool.new(), lent = List<Page>()
+    var pool = Pool.new(), lent = List<Lease>()
     for step in all_busy + steps {
       copies = sim.bytes_allocated(() => take_step(edit pool, edit lent, step, notes)) / notes_size
 
@@ -111,7 +111,7 @@ test "a handler is dropped once none of its pages needs it"
   ending = endings[each(0..endings.size)]
   with_little_memory(busy: 0, (edit pool, _) => {
     notes = "x".repeat(notes_size)
-    var lent = List<Page>()
+    var lent = List<Lease>()
     for _ in 0..2 * memory_limit / notes_size {
       for step in two_marks + ending {
         Script.set(if step is :retry { success } else { on_free })

@@ -1,7 +1,7 @@
 // Compares the pool with a plain list of pages. The spec doesn't say which pages a pool picks, so
 // the model follows the pool's choice, once it has checked that the choice was allowed.
 import hugepool {
-  Counts, Failed, FakeHost, HandlerError, Host, NotInUse, Page, Pool, Release, Resize,
+  Counts, Failed, FakeHost, HandlerError, Host, Lease, NotInUse, Page, Pool, Release, Resize,
 }
 import runs
 
@@ -71,6 +71,7 @@ type Model {
   marked: List<Stored> = [],
   stalled: List<Stored> = [],
   unfinished: List<Stored> = [],
+  leases: Map<Page, Lease> = Map(),  // The latest one for each page that has had any.
   reduction: Int = 0,
   released: Int = 0,
 }
@@ -128,18 +129,19 @@ fn Model.note_run(edit self, run: Run) {
 }
 
 fn Model.free_page(edit self, edit pool: Pool, page: Page, behavior: Behavior) {
+  lease = @leases.get(page) else return
   Handlers.set_behaviors([behavior; 3])
   if @busy.find(page) is some(at) {
-    expect pool.free(page) == :kept
+    expect pool.free(lease) == :kept
     @free.push(@busy.remove(at))
   } else if @marked.find_where(handler => handler.page == page) is some(at) {
     run = Run { handler: @marked.remove(at), was_committed: false, behavior }
-    expect pool.free(page)
+    expect pool.free(lease)
       == if run.failure() is some(failed) { :failed(failed) } else { :released }
     expect Handlers.take_runs() == [run]
     @note_run(run)
   } else {
-    expect pool.free(page) fails NotInUse { page }
+    expect pool.free(lease) fails NotInUse { page }
   }
 }
 
@@ -165,7 +167,9 @@ fn Model.take_step(edit self, edit pool: Pool, number: Int, step: Step) {
       if change < 0 { @lower(pool, -change, number, resize) } else { @raise(pool, change, resize) }
     }
     :acquire(extra) => for _ in 0..(extra + 1) * @group_size {
-      if pool.acquire() is some(page) {
+      if pool.acquire() is some(lease) {
+        page = lease.page
+        @leases[page] = lease
         @busy.push(@free.remove(@free.find(page) else panic("page {page} wasn't free")))
       } else {
         expect @free.is_empty()
