@@ -1,6 +1,6 @@
 // Runs a pool as a real program would: one task owns it, the guests and the operator are other
 // tasks, and the handlers wait for a balancer whose calls may be lost or late.
-import hugepool { Counts, FakeHost, HandlerError, Host, Lease, Page, Pool, Release }
+import hugepool { Counts, FakeHost, HandlerError, Host, Lease, NotInUse, Page, Pool, Release }
 import queue { Queue }
 import runs
 import sim
@@ -22,7 +22,7 @@ FakeBalancer is Balancer {
 
 with Host = FakeHost.new(4), Balancer = FakeBalancer {}, Events = Queue<Event>.new(8)
 
-type Event = freed(Lease) | target(Size)
+type Event = freed(Lease) | target(Size) | new_guest
 
 shared port Events = Queue<Event> { handle }
 
@@ -39,24 +39,32 @@ fn handler(edit release: Release) {
   notify(release.page)
 }
 
-// Follows the events, and then retries until every handler has succeeded.
-fn own_pool(edit pool: Pool) {
+// Follows the events, and then retries until every handler has succeeded. Returns the leases that
+// it gave to new guests, and the pages whose frees it refused.
+fn own_pool(edit pool: Pool) -> (List<Lease>, List<Page>) {
+  var leases = List<Lease>(), refused = List<Page>()
   while queue.pop(events) is :ok(event) {
     match event {
-      :freed(lease) => _ = pool.free(lease) catch e { panic("{e}") }
+      :freed(lease) => _ = pool.free(lease) catch NotInUse { page } { refused.push(page) }
       :target(new) => _ = pool.set_target(new, handler)
+      :new_guest => if pool.acquire() is some(lease) { leases.push(lease) }
     }
 
     expect pool.counts().size == Host.lent.size
   }
 
   while pool.retries_due() > 0 { _ = pool.retry() }
+  (leases, refused)
 }
 
 // Each event comes from a task of its own.
 fn send_events(all: [Event]) {
   tasks.each_index(all.size, sender => { expect queue.put(events, all[sender]) })
   queue.close(events)
+}
+
+fn race(edit pool: Pool, all: [Event]) -> (List<Lease>, List<Page>) {
+  tasks.all(() => own_pool(edit pool), () => send_events(all)).0
 }
 
 // Leases four pages and marks them all. Their guests then free them while the operator sets a
@@ -68,7 +76,8 @@ fn shrink_and_change_to(target: Size) -> Counts {
     frees = List.filled_by(4, _ => Event.freed(pool.acquire() else panic("a page is free")))
     _ = pool.set_target(0, handler)
 
-    _ = tasks.all(() => own_pool(edit pool), () => send_events([Event.target(target)] + frees))
+    (_, refused) = race(edit pool, [Event.target(target)] + frees)
+    expect refused.is_empty()
     counts = pool.counts()
     _ = pool.close()
     counts
@@ -86,3 +95,21 @@ test "a raise that races with the guests leaves the pool at its target" {
   expect counts == Counts { size: 3, free: 3 } and Host.lent.size == 3
   expect Host.release.calls.size <= 4
 }
+
+// Two guests each send their free twice, while others ask for pages and the operator resizes.
+fn resend_frees() {
+  runs.keeping(() => {
+    var pool = Pool.new()
+    _ = pool.set_target(2, handler)
+    frees = List.filled_by(2, _ => Event.freed(pool.acquire() else panic("a page is free")))
+    others: List<Event> = [:target(1), :new_guest, :target(2), :new_guest]
+
+    (leases, refused) = race(edit pool, frees + others + frees + others)
+    expect refused.sorted() == [Page(1), Page(2)]
+    expect Set.of(leases.map(lease => lease.page)).size == leases.size
+    for lease in leases { expect Host.lent.has(lease.page) }
+    expect pool.close().busy.size == leases.size
+  })
+}
+
+test "frees that are sent twice take no page from a new guest" { simulate(() => resend_frees()) }

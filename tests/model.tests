@@ -71,7 +71,8 @@ type Model {
   marked: List<Stored> = [],
   stalled: List<Stored> = [],
   unfinished: List<Stored> = [],
-  leases: Map<Page, Lease> = Map(),  // The latest one for each page that has had any.
+  leases: Map<Page, Lease> = Map(),  // The ones that guests haven't freed yet.
+  used_leases: List<Lease> = [],
   reduction: Int = 0,
   released: Int = 0,
 }
@@ -129,20 +130,25 @@ fn Model.note_run(edit self, run: Run) {
 }
 
 fn Model.free_page(edit self, edit pool: Pool, page: Page, behavior: Behavior) {
-  lease = @leases.get(page) else return
+  lease = @leases.swap_remove(page) else return
+  @used_leases.push(lease)
   Handlers.set_behaviors([behavior; 3])
   if @busy.find(page) is some(at) {
     expect pool.free(lease) == :kept
     @free.push(@busy.remove(at))
-  } else if @marked.find_where(handler => handler.page == page) is some(at) {
+  } else {
+    at = @marked.find_where(handler => handler.page == page) else panic("no guest had {page}")
     run = Run { handler: @marked.remove(at), was_committed: false, behavior }
     expect pool.free(lease)
       == if run.failure() is some(failed) { :failed(failed) } else { :released }
     expect Handlers.take_runs() == [run]
     @note_run(run)
-  } else {
-    expect pool.free(lease) fails NotInUse { page }
   }
+}
+
+// Every free that has been sent so far arrives again. None of them may change anything.
+fn Model.repeat_frees(self, edit pool: Pool) {
+  for lease in @used_leases { expect pool.free(lease) fails NotInUse { page: lease.page } }
 }
 
 fn Model.retry(edit self, edit pool: Pool, behaviors: Behaviors) {
@@ -201,6 +207,7 @@ fn follow(steps: [Step], group_size: Size = 1) {
     var pool = Pool.new(), model = Model { group_size }
     for number, step in steps {
       model.take_step(edit pool, number, step)
+      model.repeat_frees(edit pool)
       model.compare(pool)
     }
 
