@@ -1,7 +1,6 @@
 # Notes
 
 ## Open questions
-- **Should `free` know which guest is calling?** A page is known only by its number. So if a guest frees a page twice, and another got it in between, the second `free` takes it from that guest, and a third guest can be given it. Having `acquire` return a lease that `free` uses up would stop that, but changes the interface.
 - **Should the pool stop a handler from calling `Host.release` itself?** It only tells users not to, and such a page is released twice. Having `Host.release` take a value that only the pool can make would stop that, but changes the interface.
 
 ## What must always hold
@@ -12,6 +11,7 @@
 5. Raising the target withdraws the outstanding marks before it allocates any page.
 6. No page is taken from a guest, or given to two guests at once.
 7. No mark is forgotten. Each ends as a release or is withdrawn.
+8. A free only ever takes back the page of the guest that holds that lease, and only once.
 
 ## Other rules
 - The target is the number of free and busy pages. If the host runs out during a raise, the target stays at what the pool got, so a later call with a larger number is a raise.

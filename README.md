@@ -58,12 +58,14 @@ demo/main.stet is a longer program, with a balancer and a withdrawn mark.
 |-|-|
 | `Pool.new()` | Makes an empty pool. |
 | `set_target(target, handler)` | Shrinks or grows the pool, and stores `handler` for each page that it marks. It returns how many pages were `released`, `marked`, `withdrawn` and `allocated`, and how many were `missing` because the host ran out. |
-| `acquire()` | Gives a free page to a guest, or returns none. |
-| `free(page)` | Takes a page back, and runs its handler if it's surplus. It returns `:kept`, `:released`, or `:failed` if the handler did. It fails with `NotInUse` if no guest has the page. |
+| `acquire()` | Gives a free page to a guest, and returns a `Lease` whose `page` says which. It returns none if no page is free. |
+| `free(lease)` | Takes the lease's page back, and runs its handler if it's surplus. It returns `:kept`, `:released`, or `:failed` if the handler did. It fails with `NotInUse` if the lease has already been freed. |
 | `retry()` | Runs each failed handler once more, and returns those that failed again. You choose when to call it, and `retries_due()` says how many are waiting. |
 | `counts()`, `target()`, `surplus_pages()`, `total_reduction`, `total_released` | Say how the pool stands. |
 | `close()` | Withdraws the remaining marks, and hands you the pool's pages. A program that could drop a pool without closing it doesn't compile. |
 
+- **A lease is good until its first `free`,** even one whose handler fails. Any later one is refused and changes nothing, whoever has the page by then, so it's safe to resend a free. You can copy, compare and store a lease, and send it to another task, but you can't make or alter one.
+- **Give a lease only to the pool that it came from.** Each pool numbers its leases from the start, so another pool can't always tell. If it has a guest on the same page, it may take that guest's page. So when you replace a pool, discard the frees that are still on their way to the old one.
 - **Release a page with `release.commit()`,** and never by calling `Host.release` yourself. The page stays surplus until then. If a handler succeeds without committing, the pool commits for it.
 - **A retry runs the whole handler again.** Only the commit is sure to happen once, so the rest should be safe to repeat. If `release.is_committed()` is true, leave the page's memory alone, since the host or another guest may have it by now.
 - **Wipe a page before you call `free`,** and not in a handler. A page that's free when the pool shrinks goes back with no handler, and a raise can give a guest a page whose handler failed.
@@ -71,19 +73,20 @@ demo/main.stet is a longer program, with a balancer and a withdrawn mark.
 - **One task owns a pool.** `free` and `retry` wait for their handlers, so give a handler's waits a time limit. Other tasks can send the owner messages, as in tests/faults.tests.
 - **For your own tests,** `FakeHost.new(capacity)` provides `Host`.
 
-A call takes constant time, on average, for each page that it handles. A shrink also keeps one copy of what its handler captures, until the last of its pages is done with it. If you give a large table to many shrinks, wrap it in `Frozen.of` so that they share it.
+A call takes constant time, on average, for each page that it handles. The pool keeps nothing for a lease that has been freed. A shrink also keeps one copy of what its handler captures, until the last of its pages is done with it. If you give a large table to many shrinks, wrap it in `Frozen.of` so that they share it.
 
 ## What's proved
 For a pool of any size, after every call:
 - Free, busy and surplus pages add up to the pool's size, and no page is in two of those states.
 - The pool's count of released pages, plus those that are still surplus, never exceeds the sum of the reductions that were asked for.
 - Each surplus page has one unused mark, which can only release that page, and keeps the handler that it was marked with. A handler whose page has been released has no mark, so it can't release again.
+- A lease is good from the `acquire` that gave it until its first `free`, and no other call affects it. While it's good, its page is busy or marked, and no other good lease is for that page.
 - A handler is kept for just as long as it has a page that's surplus, or a retry that's due.
 
 For each call:
 - **`set_target`,** when it lowers the target, releases only free pages, and marks busy ones only for the rest of the reduction. When it raises the target, it withdraws marks, first those of pages that were already freed. It allocates only when no mark is left, and falls short only if the host has run out. It makes marks only in a shrink, and withdraws them only in a raise. The pages that leave the pool are the ones that the host got back, and the new ones came from the host. It takes no page from a guest, and runs no handler.
-- **`acquire`** returns a free page if there is one, and never one that's surplus or that a guest has.
-- **`free`** fails just when no guest has the page, and then changes nothing. If the page has no mark, as after a withdrawal, it runs no handler and keeps the page. Otherwise it runs a handler once, and reports that handler's error, if any, with this page. The page leaves the pool and is counted just when the answer says that it was released.
+- **`acquire`** leases a free page if there is one, and never one that's surplus or that a guest has. The lease differs from every one that the pool gave before.
+- **`free`** fails just when the lease isn't good, and then names its page, runs no handler and changes nothing. Otherwise it ends that lease and no other, and takes back that page and no other. If the page has no mark, as after a withdrawal, it runs no handler and keeps the page. If it has one, it runs a handler once, and reports that handler's error, if any, with this page. The page leaves the pool and is counted just when the answer says that it was released.
 - **`retry`** runs as many handlers as were due, and returns the failures of those runs. They name the pages of the handlers that are still due, and say which of those have been released. It leaves free pages and guests' pages alone.
 - **`free` and `retry`** count one released page for each mark that's used up, and never make or withdraw a mark. So a page that they count has been committed.
 - **`commit`** gives its page to the host if that release hasn't been committed yet, and otherwise releases nothing.
@@ -95,6 +98,7 @@ The compiler also checks that no mark is copied or dropped, so each ends as one 
 ### Where the proofs stop
 - They don't see inside your handlers or your host. They take it that a handler releases only by `commit`, and that the pool and its handlers are given the same `Host`. Nothing checks either: a handler that calls `Host.release` has its page released twice, and a second `Host` is given pages that it never lent.
 - "Runs a handler" is proved as far as `Job.call_handler`. That its two lines call the stored handler, and pass on its error, is only tested.
+- They're about one pool, and can't tell its lease from an equal one that another pool gave.
 - The host's calls aren't counted across a handler. The link between the count and the host is the mark, which ends either in `Mark.commit` or in `Mark.withdraw`. Only marks.stet could add a third way, and no claim would notice if it did, so review any code there that takes a `Mark` apart.
 - They say nothing about the pool after a panic. One in a handler loses the pool along with its marks, so run any part of a handler that might panic in `tasks.isolated`, and fail if it does.
 
@@ -108,6 +112,6 @@ The pool panics if either of these is false:
 - The handler that `free` runs is the one that's stored for that page, and `retry` runs each failed handler once, rather than one twice and another not at all.
 - A handler that failed after its release is the same one when it's retried.
 
-Those are tested against a plain model, with 5 pages and with 250 (tests/model.tests). The first is also tested by simulating guests and an operator that race while a balancer fails (tests/faults.tests).
+Those are tested against a plain model, with 5 pages and with 250 (tests/model.tests). The first is also tested by simulating guests and an operator that race while a balancer fails (tests/faults.tests). The model also repeats every earlier free after each step, and one simulation resends frees.
 
-tests/memory.tests checks that no call copies a handler for each page. test/full_size.stet takes a million pages through a shrink, which is the only check of the time that calls take. test/misuse.sh checks that a program which drops a pool, or copies, forges or redirects a release, doesn't compile. `stet test --scripts` runs both.
+tests/memory.tests checks that no call copies a handler for each page, and that freed leases take no memory. test/full_size.stet takes a million pages through a shrink, which is the only check of the time that calls take. test/misuse.sh checks that a program which drops a pool, or copies, forges or redirects a release, or makes or alters a lease, doesn't compile. `stet test --scripts` runs both.

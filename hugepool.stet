@@ -115,11 +115,11 @@ pub data Closed {
   unfinished: List<Page>,  // Pages that were released, but whose handlers never succeeded.
 }
 
-// No guest has this page, so it can't be freed.
+// A lease for this page was refused, since it's no longer in use. The page may have a new guest.
 pub data NotInUse { page: Page }
 
 NotInUse is Shown {
-  fn text(self) -> Text { "no guest is using page {@page}" }
+  fn text(self) -> Text { "that lease of page {@page} isn't in use" }
 }
 
 // Returns an empty pool, whose target is 0.
@@ -253,8 +253,8 @@ pub fn Pool.acquire(edit self) -> Lease? {
   @leases.give(page)
 }
 
-// Takes a page back from its guest, and runs its handler if it's surplus. The guest is done with
-// the page even if the handler fails, so follow that with `retry` and not with another `free`.
+// Takes a page back from the guest that holds this lease, and runs its handler if it's surplus. The
+// lease ends even if the handler fails, so follow that with `retry` and not with another `free`.
 pub fn Pool.free(edit self, lease: Lease) -> Freed fails NotInUse uses Host, tasks {
   spec page = lease.page
 
@@ -301,14 +301,14 @@ pub fn Pool.free(edit self, lease: Lease) -> Freed fails NotInUse uses Host, tas
   claim @unfinished_pages()
     == (old self).unfinished_pages() + if has_failed and is_released { [page] } else { [] }
 
+  if not @leases.accepts(lease) { fail NotInUse { page: lease.page } }
+  @leases.end(lease)
   if @busy_pages.swap_remove(lease.page) {
-    @leases.end(lease)
     @free_pages.add(lease.page)
     return :kept
   }
 
-  job = @marked.swap_remove(lease.page) else fail NotInUse { page: lease.page }
-  @leases.end(lease)
+  job = @marked.swap_remove(lease.page) else panic("a good lease's page is busy or marked")
   add_job(edit @stalled, lease.page, job)
   if @run_stalled(lease.page) is some(failed) { :failed(failed) } else { :released }
 }

@@ -28,7 +28,8 @@ refuses private-field 'pub fn forge(page: Page) -> Release { Release { page, mar
 refuses private-field 'pub fn redirect(edit release: Release) { release.page = Page(1) }'
 
 refuses type-mismatch 'pub fn by_number(edit pool: Pool) { _ = pool.free(Page(1)) }'
-refuses private-field 'pub fn forge(page: Page) -> Lease { Lease { page } }'
-refuses not-public 'pub fn forge(page: Page) -> Lease { Lease.new(page) }'
+refuses private-field 'pub fn forge(page: Page) -> Lease { Lease { page, serial: 0 } }'
+refuses not-listed 'import ../leases { Leases }
+pub fn forge(page: Page) -> Lease { var own = Leases.new(); own.give(page) }'
 refuses private-field 'pub fn redirect(edit lease: Lease) { lease.page = Page(1) }'
 refuses private-field 'pub fn redirect(lease: Lease) -> Lease { Lease { ..lease, page: Page(1) } }'

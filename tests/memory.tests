@@ -31,6 +31,17 @@ test "a handler can hold a table of every page's guest" {
   })
 }
 
+test "the pool keeps nothing for a lease that has been freed" {
+  with_little_memory(busy: 0, (edit pool, _) => {
+    _ = pool.set_target(2, (edit _release) => {})
+
+    // Keeping even a serial number for each would take twice the limit.
+    for _ in 0..memory_limit / 4 {
+      expect pool.free(pool.acquire() else panic("a page is free")) == :kept
+    }
+  })
+}
+
 // Far more than the pool needs for its own records in one call.
 const notes_size = 1 << 20
 
