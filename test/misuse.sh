@@ -26,6 +26,7 @@ refuses unmet-trait 'pub fn twin(edit release: Release) -> Release { copy releas
 refuses move-borrowed 'pub fn keep(edit release: Release) -> Release { take release }'
 refuses private-field 'pub fn forge(page: Page) -> Release { Release { page, mark: none } }'
 refuses private-field 'pub fn redirect(edit release: Release) { release.page = Page(1) }'
+refuses type-mismatch 'pub fn on_freed(edit release: Release) { Host.release(release.page) }'
 
 refuses type-mismatch 'pub fn by_number(edit pool: Pool) { _ = pool.free(Page(1)) }'
 refuses private-field 'pub fn forge(page: Page) -> Lease { Lease { page, serial: 0 } }'
