@@ -6,6 +6,7 @@
 
 pub module
 
+import ./deeds
 import ./handlers { HandlerId, Handlers }
 import ./leases { Leases }
 import ./marks { Job }
@@ -28,7 +29,8 @@ pub port Host {
   // the pool released earlier.
   allocate() -> Page?
 
-  release(page: Page)
+  // Takes back `deed.page`.
+  release(take deed: Deed)
 }
 
 // Runs when a guest frees a surplus page, and releases it by calling `commit`. If it returns
@@ -42,6 +44,7 @@ HandlerError is Shown {
   fn text(self) -> Text { @reason }
 }
 
+pub type Deed = deeds.Deed
 pub type Lease = leases.Lease
 pub type Release = marks.Release
 

@@ -1,14 +1,14 @@
 #!/bin/sh
-# The proofs rest on marks that can't be dropped, copied or forged, and on leases that can't be
-# forged or altered. This checks that the compiler refuses a user's program that tries, and for the
-# right reason.
+# The proofs rest on marks that can't be dropped, on marks and deeds that can't be copied, and on
+# marks, deeds and leases that can't be forged or altered. This checks that the compiler refuses a
+# user's program that tries, and for the right reason.
 set -eu
 
 mkdir -p tmp
 trap 'rm -f tmp/misuse.stet' EXIT
 
 refuses() {
-  printf 'import hugepool { Host, Lease, Page, Pool, Release }\n%s\n' "$2" > tmp/misuse.stet
+  printf 'import hugepool { Deed, Host, Lease, Page, Pool, Release }\n%s\n' "$2" > tmp/misuse.stet
   if report=$(stet check tmp/misuse.stet 2>&1); then
     echo "This was accepted: $2"
     exit 1
@@ -26,7 +26,19 @@ refuses unmet-trait 'pub fn twin(edit release: Release) -> Release { copy releas
 refuses move-borrowed 'pub fn keep(edit release: Release) -> Release { take release }'
 refuses private-field 'pub fn forge(page: Page) -> Release { Release { page, mark: none } }'
 refuses private-field 'pub fn redirect(edit release: Release) { release.page = Page(1) }'
+
 refuses type-mismatch 'pub fn on_freed(edit release: Release) { Host.release(release.page) }'
+refuses private-field 'pub fn forge(page: Page) { Host.release(Deed { page }) }'
+refuses not-public 'pub fn forge(page: Page) { Host.release(Deed.new(page)) }'
+refuses private-field 'pub fn redirect(edit deed: Deed) { deed.page = Page(1) }'
+refuses unmet-trait 'pub fn twin(deed: Deed) -> Deed { copy deed }'
+
+# A handler could put a host of its own around `commit`, to get hold of the deed.
+refuses use-after-move 'pub type Echo {}
+Echo is Host {
+  fn allocate(self) -> Page? { none }
+  fn release(self, take deed: Deed) { Host.release(deed); Host.release(deed) }
+}'
 
 refuses type-mismatch 'pub fn by_number(edit pool: Pool) { _ = pool.free(Page(1)) }'
 refuses private-field 'pub fn forge(page: Page) -> Lease { Lease { page, serial: 0 } }'
