@@ -1,7 +1,7 @@
 # Notes
 
 ## Open questions
-- **Should the pool stop a handler from calling `Host.release` itself?** It only tells users not to, and such a page is released twice. Having `Host.release` take a value that only the pool can make would stop that, but changes the interface.
+None.
 
 ## What must always hold
 1. The pages released never add up to more than the reduction that was asked for.
@@ -12,6 +12,7 @@
 6. No page is taken from a guest, or given to two guests at once.
 7. No mark is forgotten. Each ends as a release or is withdrawn.
 8. A free only ever takes back the page of the guest that holds that lease, and only once.
+9. The host gets a page back at most once for each time that it lent it, whatever a handler does with what it's given.
 
 ## Other rules
 - The target is the number of free and busy pages. If the host runs out during a raise, the target stays at what the pool got, so a later call with a larger number is a raise.

@@ -8,7 +8,7 @@ Add it to your project with `stet add PATH local/hugepool`, where PATH is this f
 
 ```stet
 import runs
-import local/hugepool { HandlerError, Host, Page, Pool, Release }
+import local/hugepool { Deed, HandlerError, Host, Page, Pool, Release }
 
 // A real host would map and unmap memory here.
 shared type Memory { allocated: Int = 0 }
@@ -19,7 +19,7 @@ Memory is Host {
     Page(@allocated)
   }
 
-  fn release(self, page: Page) { Console.print("page {page} went back to the host") }
+  fn release(self, take deed: Deed) { Console.print("page {deed.page} went back to the host") }
 }
 
 // This fails on its first run, after it has released the page.
@@ -66,7 +66,7 @@ demo/main.stet is a longer program, with a balancer and a withdrawn mark.
 
 - **A lease is good until its first `free`,** even one whose handler fails. Any later one is refused and changes nothing, whoever has the page by then, so it's safe to resend a free. You can copy, compare and store a lease, and send it to another task, but you can't make or alter one.
 - **Give a lease only to the pool that it came from.** Each pool numbers its leases from the start, so another pool can't always tell. If it has a guest on the same page, it may take that guest's page. So when you replace a pool, discard the frees that are still on their way to the old one.
-- **Release a page with `release.commit()`,** and never by calling `Host.release` yourself. The page stays surplus until then. If a handler succeeds without committing, the pool commits for it.
+- **Release a page with `release.commit()`,** which is a handler's only way to do so. `Host.release` takes a `Deed`, whose `page` says what the host gets, and only a pool can make one. The page stays surplus until then. If a handler succeeds without committing, the pool commits for it.
 - **A retry runs the whole handler again.** Only the commit is sure to happen once, so the rest should be safe to repeat. If `release.is_committed()` is true, leave the page's memory alone, since the host or another guest may have it by now.
 - **Wipe a page before you call `free`,** and not in a handler. A page that's free when the pool shrinks goes back with no handler, and a raise can give a guest a page whose handler failed.
 - **Keep the pool inside `runs.keeping` or `runs.scope`,** and provide `Host` and your handlers' ports outside it, from shared types.
@@ -93,10 +93,10 @@ For each call:
 - **`surplus_pages`** lists each surplus page once, and no other.
 - **`close`** lists each of the pool's pages once, as busy if a guest has it and otherwise as free, and lists the page of each handler that failed after its release. It runs no handler, and doesn't call the host.
 
-The compiler also checks that no mark is copied or dropped, so each ends as one release or is withdrawn.
+The compiler also checks that no mark is copied or dropped, so each ends as one release or is withdrawn. And it checks that your code can't make, alter or copy a deed, so each reaches the host at most once.
 
 ### Where the proofs stop
-- They don't see inside your handlers or your host. They take it that a handler releases only by `commit`, and that the pool and its handlers are given the same `Host`. Nothing checks either: a handler that calls `Host.release` has its page released twice, and a second `Host` is given pages that it never lent.
+- They don't see inside your handlers or your host. They take it that the pool and its handlers are given the same `Host`. Nothing checks that, and a second `Host` is given pages that it never lent.
 - "Runs a handler" is proved as far as `Job.call_handler`. That its two lines call the stored handler, and pass on its error, is only tested.
 - They're about one pool, and can't tell its lease from an equal one that another pool gave.
 - The host's calls aren't counted across a handler. The link between the count and the host is the mark, which ends either in `Mark.commit` or in `Mark.withdraw`. Only marks.stet could add a third way, and no claim would notice if it did, so review any code there that takes a `Mark` apart.
@@ -114,4 +114,4 @@ The pool panics if either of these is false:
 
 Those are tested against a plain model, with 5 pages and with 250 (tests/model.tests). The first is also tested by simulating guests and an operator that race while a balancer fails (tests/faults.tests). The model also repeats every earlier free after each step, and one simulation resends frees.
 
-tests/memory.tests checks that no call copies a handler for each page, and that freed leases take no memory. test/full_size.stet takes a million pages through a shrink, which is the only check of the time that calls take. test/misuse.sh checks that a program which drops a pool, or copies, forges or redirects a release, or makes or alters a lease, doesn't compile. `stet test --scripts` runs both.
+tests/memory.tests checks that no call copies a handler for each page, and that freed leases take no memory. test/full_size.stet takes a million pages through a shrink, which is the only check of the time that calls take. test/misuse.sh checks that a program which drops a pool, or copies, forges or redirects a release, or makes or alters a lease or a deed, or gives the host a page by its number, doesn't compile. `stet test --scripts` runs both.

@@ -16,7 +16,8 @@ pub FakeHost is Host {
     page
   }
 
-  fn release(edit self, page: Page) {
+  fn release(edit self, take deed: Deed) {
+    page = deed.page
     if not @lent.swap_remove(page) { panic("page {page} was released, but wasn't the pool's") }
     @returned.push(page)
   }

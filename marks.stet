@@ -4,7 +4,7 @@
 pub module
 
 import ./handlers { HandlerId, Handlers }
-import ./hugepool { Failed, HandlerError, Host, Page }
+import ./hugepool { Deed, Failed, HandlerError, Host, Page }
 
 // So a mark that's gone after a run of its handler was used to release its page.
 claim never uses Mark.withdraw except [Job.withdraw, Job.finish]
@@ -14,7 +14,7 @@ unique type Mark { page: Page } must finish
 
 fn Mark.commit(take self) {
   Mark { page } = take self
-  Host.release(page)
+  Host.release(Deed.new(page))
 }
 
 fn Mark.withdraw(take self) { Mark { page: _ } = take self }
@@ -32,7 +32,7 @@ pub unique type Release { pub readonly page: Page, mark: Mark? }
 pub fn Release.commit(edit self) uses Host {
   claim @is_committed()
   claim Host.release.calls.size == if (old self).is_committed() { 0 } else { 1 }
-  claim before Host.release(page) { page == old @page }
+  claim before Host.release(deed) { deed.page == old @page }
 
   if @mark.take() is some(mark) { mark.commit() }
 }

@@ -1,6 +1,6 @@
 // Shrinks a pool while three guests are using it. The balancer misses its first message, so one
 // handler has to be retried.
-import hugepool { HandlerError, Host, Lease, Page, Pool, Release }
+import hugepool { Deed, HandlerError, Host, Lease, Page, Pool, Release }
 import runs
 
 // A real host would map and unmap memory here.
@@ -12,7 +12,7 @@ PrintingHost is Host {
     Page(@allocated)
   }
 
-  fn release(self, page: Page) { Console.print("  host: got page {page} back") }
+  fn release(self, take deed: Deed) { Console.print("  host: got page {deed.page} back") }
 }
 
 port Balancer {

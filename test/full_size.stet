@@ -1,6 +1,6 @@
 // Takes a million pages, which is 2 TB of 2 MB ones, through each path of a shrink. Most calls
 // handle one page, so this would run for hours if they took time in proportion to the pool's size.
-import hugepool { Counts, Failed, HandlerError, Host, Page, Pool, Release, Resize }
+import hugepool { Counts, Deed, Failed, HandlerError, Host, Page, Pool, Release, Resize }
 import runs
 
 const page_count = 1_000_000
@@ -18,7 +18,8 @@ AddressHost is Host {
     page
   }
 
-  fn release(edit self, page: Page) {
+  fn release(edit self, take deed: Deed) {
+    page = deed.page
     if not @lent.swap_remove(page) { panic("page {page} was released, but wasn't the pool's") }
   }
 }
