@@ -62,13 +62,14 @@ demo/main.stet is a longer program, with a balancer and a withdrawn mark.
 | `free(lease)` | Takes the lease's page back, and runs its handler if it's surplus. It returns `:kept`, `:released`, or `:failed` if the handler did. It fails with `NotInUse` if the lease has already been freed. |
 | `retry()` | Runs each failed handler once more, and returns those that failed again. You choose when to call it, and `retries_due()` says how many are waiting. |
 | `counts()`, `target()`, `surplus_pages()`, `total_reduction`, `total_released` | Say how the pool stands. |
-| `close()` | Withdraws the remaining marks, and hands you the pool's pages. A program that could drop a pool without closing it doesn't compile. |
+| `close()` | Withdraws the remaining marks, and hands you a `Deed` for each of the pool's pages. A program that could drop a pool without closing it doesn't compile. |
 
 - **A lease is good until its first `free`,** even one whose handler fails. Any later one is refused and changes nothing, whoever has the page by then, so it's safe to resend a free. You can copy, compare and store a lease, and send it to another task, but you can't make or alter one.
 - **Give a lease only to the pool that it came from.** Each pool numbers its leases from the start, so another pool can't always tell. If it has a guest on the same page, it may take that guest's page. So when you replace a pool, discard the frees that are still on their way to the old one.
 - **Release a page with `release.commit()`,** which is a handler's only way to do so. `Host.release` takes a `Deed`, whose `page` says what the host gets, and only a pool can make one. The page stays surplus until then. If a handler succeeds without committing, the pool commits for it.
 - **A retry runs the whole handler again.** Only the commit is sure to happen once, so the rest should be safe to repeat. If `release.is_committed()` is true, leave the page's memory alone, since the host or another guest may have it by now.
 - **Wipe a page before you call `free`,** and not in a handler. A page that's free when the pool shrinks goes back with no handler, and a raise can give a guest a page whose handler failed.
+- **Give back a closed pool's pages yourself,** by passing their deeds to the host: `Closed { free, busy, .. } = pool.close()`, and then `for deed in take free { Host.release(deed) }`. Guests still have the `busy` pages, so keep each of those deeds until its guest is done, and remember that no pool is left to refuse an earlier guest's resent free. A page whose deed you drop is never given back.
 - **Keep the pool inside `runs.keeping` or `runs.scope`,** and provide `Host` and your handlers' ports outside it, from shared types.
 - **One task owns a pool.** `free` and `retry` wait for their handlers, so give a handler's waits a time limit. Other tasks can send the owner messages, as in tests/faults.tests.
 - **For your own tests,** `FakeHost.new(capacity)` provides `Host`.
@@ -91,7 +92,7 @@ For each call:
 - **`free` and `retry`** count one released page for each mark that's used up, and never make or withdraw a mark. So a page that they count has been committed.
 - **`commit`** gives its page to the host if that release hasn't been committed yet, and otherwise releases nothing.
 - **`surplus_pages`** lists each surplus page once, and no other.
-- **`close`** lists each of the pool's pages once, as busy if a guest has it and otherwise as free, and lists the page of each handler that failed after its release. It runs no handler, and doesn't call the host.
+- **`close`** hands over one deed for each of the pool's pages, as busy if a guest has it and otherwise as free, and lists the page of each handler that failed after its release. It runs no handler, and doesn't call the host.
 
 The compiler also checks that no mark is copied or dropped, so each ends as one release or is withdrawn. And it checks that your code can't make, alter or copy a deed, so each reaches the host at most once.
 

@@ -13,7 +13,9 @@ import ./marks { Job }
 
 // A page only goes back to the host as a free page in a shrink, or by using up its mark.
 claim never uses Host.release except [Pool.release_free_page, Release.commit]
-claim never uses Deed.new except [Pool.release_free_page, Release.commit]
+
+// The only other deeds are those that `close` hands over.
+claim never uses Deed.new except [Pool.release_free_page, Release.commit, Pool.close]
 
 // `free` and `retry` neither make marks nor withdraw them. So when they count a page as released,
 // and it stops being surplus, its mark has been used to give it to the host.
@@ -112,10 +114,11 @@ pub type Freed = kept | released | failed(Failed)
 // still surplus.
 pub data Failed { page: Page, is_released: Bool, error: HandlerError }
 
-// What a closed pool still had. Its free and busy pages now belong to the caller.
+// What a closed pool still had. Its free and busy pages now belong to the caller, who can give each
+// back by passing its deed to `Host.release`.
 pub data Closed {
-  free: List<Page>,
-  busy: List<Page>,
+  free: List<Deed>,
+  busy: List<Deed>,
   unfinished: List<Page>,  // Pages that were released, but whose handlers never succeeded.
 }
 
@@ -393,8 +396,14 @@ pub fn Pool.retry(edit self) -> List<Failed> uses Host, tasks {
 // retry, and releases nothing.
 pub fn Pool.close(take self) -> Closed {
   claim result.free.size + result.busy.size == old @size
-  claim every page: Page { result.busy.has(page) == (old self).is_in_use(page) }
-  claim every page: Page { result.free.has(page) == (old self).is_idle(page) }
+  claim every page: Page {
+    deeded_pages(result.busy).has(page) == (old self).is_in_use(page)
+  }
+
+  claim every page: Page {
+    deeded_pages(result.free).has(page) == (old self).is_idle(page)
+  }
+
   claim result.unfinished == (old self).unfinished_pages()
   claim Job.run never called
   claim never uses Host
@@ -414,8 +423,8 @@ pub fn Pool.close(take self) -> Closed {
   var remaining = take handlers
   for job in take unfinished { job.finish(edit remaining) }
   Closed {
-    free: free_pages.into_list(),
-    busy: busy_pages.into_list(),
+    free: free_pages.into_list().map(Deed.new),
+    busy: busy_pages.into_list().map(Deed.new),
     unfinished: unfinished_pages,
   }
 }
@@ -618,6 +627,8 @@ spec fn failed_runs() -> [Failed] { Job.run.calls.filter_map(call => call.result
 spec fn released_pages(failures: [Failed]) -> [Page] {
   failures.filter(failed => failed.is_released).map(failed => failed.page)
 }
+
+spec fn deeded_pages(all: [Deed]) -> [Page] { all.map(deed => deed.page) }
 
 // The number of jobs that have this handler.
 spec fn Pool.jobs_with(self, id: HandlerId) -> Int {

@@ -138,6 +138,11 @@ test "each page keeps the handler of the shrink that marked it" {
   })
 }
 
+// The free, busy and unfinished ones.
+fn pages_in(closed: Closed) -> (List<Page>, List<Page>, List<Page>) {
+  (closed.free.map(deed => deed.page), closed.busy.map(deed => deed.page), closed.unfinished)
+}
+
 test "closing hands over the pages, and runs no handler" {
   closed = runs.keeping(() => {
     var pool = Pool.new()
@@ -148,8 +153,24 @@ test "closing hands over the pages, and runs no handler" {
     pool.close()
   })
 
-  expect closed == Closed { free: [Page(2)], busy: [Page(1)], unfinished: [] }
+  expect pages_in(closed) == ([Page(2)], [Page(1)], [])
   expect Host.release never called and Witness.saw never called
+}
+
+test "the caller can give back each page that closing hands over" {
+  Closed { free, busy, .. } = runs.keeping(() => {
+    var pool = Pool.new()
+    _ = pool.set_target(4, just_release)
+    leases = List.filled_by(4, _ => pool.acquire() else panic("the host is too small"))
+    _ = pool.set_target(2, (edit _release) => fail down)
+    expect pool.free(leases[0]) == :kept and pool.free(leases[3]) is :failed(_)
+    pool.close()
+  })
+
+  for deed in take free { Host.release(deed) }
+  expect Host.lent.size == 2
+  for deed in take busy { Host.release(deed) }
+  expect Host.lent.is_empty() and Host.release.calls.size == 4
 }
 
 test "raising the target withdraws marks before it allocates" {
@@ -259,7 +280,7 @@ test "closing reports the handlers that never succeeded" {
     pool.close()
   })
 
-  expect closed == Closed { free: [Page(2)], busy: [], unfinished: [Page(1)] }
+  expect pages_in(closed) == ([Page(2)], [], [Page(1)])
   expect Host.lent.keys() == [Page(2)]
 }
 

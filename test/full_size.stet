@@ -99,6 +99,7 @@ fn main() {
     })
   }
 
-  verify(closed.busy.sorted() == host.lent.keys().sorted(), "the host got back all other pages")
+  busy = closed.busy.map(deed => deed.page)
+  verify(busy.sorted() == host.lent.keys().sorted(), "the host got back all other pages")
   verify(closed.free.is_empty() and closed.unfinished.is_empty(), "nothing else is left")
 }

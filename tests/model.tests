@@ -212,8 +212,10 @@ fn follow(steps: [Step], group_size: Size = 1) {
     }
 
     closed = pool.close()
-    expect closed.free.sorted() == (model.free + pages_of(model.stalled)).sorted()
-    expect closed.busy.sorted() == (model.busy + pages_of(model.marked)).sorted()
+    expect closed.free.map(deed => deed.page).sorted()
+      == (model.free + pages_of(model.stalled)).sorted()
+    expect closed.busy.map(deed => deed.page).sorted()
+      == (model.busy + pages_of(model.marked)).sorted()
     expect closed.unfinished.sorted() == pages_of(model.unfinished).sorted()
     expect Host.release.calls.size == model.released and Handlers.take_runs().is_empty()
   })
