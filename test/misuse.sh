@@ -40,6 +40,15 @@ Echo is Host {
   fn release(self, take deed: Deed) { Host.release(deed); Host.release(deed) }
 }'
 
+# Or it could lend its page to a pool of its own, through a host that passes that pool's deed on.
+for passes_on in 'fn release(self, take deed: Deed) { Host.release(deed) }' 'forward release'; do
+  refuses not-public "pub type Relender { page: Page }
+Relender is Host {
+  fn allocate(self) -> Page? { @page }
+  $passes_on
+}"
+done
+
 refuses type-mismatch 'pub fn by_number(edit pool: Pool) { _ = pool.free(Page(1)) }'
 refuses private-field 'pub fn forge(page: Page) -> Lease { Lease { page, serial: 0 } }'
 refuses not-listed 'import ../leases { Leases }
