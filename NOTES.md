@@ -23,4 +23,4 @@ None.
 - Free pages that go back at once have no handler.
 - Closing a pool withdraws its marks, releases nothing, and hands the pages to the caller. It drops the handlers that are waiting for a retry, and lists the pages that those had already released.
 - A panic in a handler is a bug in the user's program, and ends the pool. Its marks are lost, without being released or withdrawn.
-- Giving one pool a second host is a bug in the user's program too.
+- Giving one pool a second host is a bug in the user's program too, as is giving a closed pool's pages to a host that didn't lend them.

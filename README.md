@@ -30,7 +30,8 @@ fn on_freed(edit release: Release) {
 }
 
 fn main() {
-  with Host = Memory {} {
+  var memory = Memory {}
+  closed = with Host = edit memory {
     runs.keeping(() => {
       var pool = Pool.new()
       _ = pool.set_target(2, on_freed)
@@ -40,9 +41,12 @@ fn main() {
       freed = pool.free(lease) catch _ { panic("this is the lease's first free") }
       if freed is :failed(failed) { Console.print("{failed.error}") }
       Console.print("{pool.retry().size} handlers failed again")
-      _ = pool.close()
+      pool.close()
     })
   }
+
+  // Give back any free pages that the pool still had.
+  for deed in take closed.free { memory.release(deed) }
 }
 ```
 This prints:
@@ -66,10 +70,11 @@ demo/main.stet is a longer program, with a balancer and a withdrawn mark.
 
 - **A lease is good until its first `free`,** even one whose handler fails. Any later one is refused and changes nothing, whoever has the page by then, so it's safe to resend a free. You can copy, compare and store a lease, and send it to another task, but you can't make or alter one.
 - **Give a lease only to the pool that it came from.** Each pool numbers its leases from the start, so another pool can't always tell. If it has a guest on the same page, it may take that guest's page. So when you replace a pool, discard the frees that are still on their way to the old one.
-- **Release a page with `release.commit()`,** which is a handler's only way to do so. `Host.release` takes a `Deed`, whose `page` says what the host gets, and only a pool can make one. The page stays surplus until then. If a handler succeeds without committing, the pool commits for it.
+- **Release a page with `release.commit()`,** which is a handler's only way to do so. The page stays surplus until then. If a handler succeeds without committing, the pool commits for it.
 - **A retry runs the whole handler again.** Only the commit is sure to happen once, so the rest should be safe to repeat. If `release.is_committed()` is true, leave the page's memory alone, since the host or another guest may have it by now.
 - **Wipe a page before you call `free`,** and not in a handler. A page that's free when the pool shrinks goes back with no handler, and a raise can give a guest a page whose handler failed.
-- **Give back a closed pool's pages yourself,** by passing their deeds to the host: `Closed { free, busy, .. } = pool.close()`, and then `for deed in take free { Host.release(deed) }`. Guests still have the `busy` pages, so keep each of those deeds until its guest is done, and remember that no pool is left to refuse an earlier guest's resent free. A page whose deed you drop is never given back.
+- **Your host is given a `Deed`,** whose `page` says which page it gets. Only a pool can make one, or call `Host.release`. So a host that builds on another has to hold it in a field, and call its methods.
+- **Give back a closed pool's pages yourself,** by passing their deeds to the `release` method of the host that lent them, as the example does. Guests still have the `busy` pages, so keep each of those deeds until its guest is done, and remember that no pool is left to refuse an earlier guest's resent free. A page whose deed you drop is never given back.
 - **Keep the pool inside `runs.keeping` or `runs.scope`,** and provide `Host` and your handlers' ports outside it, from shared types.
 - **One task owns a pool.** `free` and `retry` wait for their handlers, so give a handler's waits a time limit. Other tasks can send the owner messages, as in tests/faults.tests.
 - **For your own tests,** `FakeHost.new(capacity)` provides `Host`.
@@ -94,10 +99,10 @@ For each call:
 - **`surplus_pages`** lists each surplus page once, and no other.
 - **`close`** hands over one deed for each of the pool's pages, as busy if a guest has it and otherwise as free, and lists the page of each handler that failed after its release. It runs no handler, and doesn't call the host.
 
-The compiler also checks that no mark is copied or dropped, so each ends as one release or is withdrawn. And it checks that your code can't make, alter or copy a deed, so each reaches the host at most once.
+The compiler also checks that no mark is copied or dropped, so each ends as one release or is withdrawn. And it checks that your code can't call `Host.release`, or make, alter or copy a deed, so each deed reaches the host at most once.
 
 ### Where the proofs stop
-- They don't see inside your handlers or your host. They take it that the pool and its handlers are given the same `Host`. Nothing checks that, and a second `Host` is given pages that it never lent.
+- They don't see inside your handlers or your host. They take it that the pool and its handlers are given the same `Host`. Nothing checks that, and a second `Host` is given pages that it never lent. Nor does a deed say which host lent its page.
 - "Runs a handler" is proved as far as `Job.call_handler`. That its two lines call the stored handler, and pass on its error, is only tested.
 - They're about one pool, and can't tell its lease from an equal one that another pool gave.
 - The host's calls aren't counted across a handler. The link between the count and the host is the mark, which ends either in `Mark.commit` or in `Mark.withdraw`. Only marks.stet could add a third way, and no claim would notice if it did, so review any code there that takes a `Mark` apart.

@@ -32,8 +32,8 @@ pub port Host {
   // the pool released earlier.
   allocate() -> Page?
 
-  // Takes back `deed.page`.
-  release(take deed: Deed)
+  // Takes back `deed.page`. A user's host provides this, but only the pool can call it.
+  internal release(take deed: Deed)
 }
 
 // Runs when a guest frees a surplus page, and releases it by calling `commit`. If it returns
@@ -115,7 +115,7 @@ pub type Freed = kept | released | failed(Failed)
 pub data Failed { page: Page, is_released: Bool, error: HandlerError }
 
 // What a closed pool still had. Its free and busy pages now belong to the caller, who can give each
-// back by passing its deed to `Host.release`.
+// back by passing its deed to the `release` method of its own host.
 pub data Closed {
   free: List<Deed>,
   busy: List<Deed>,

@@ -158,19 +158,23 @@ test "closing hands over the pages, and runs no handler" {
 }
 
 test "the caller can give back each page that closing hands over" {
-  Closed { free, busy, .. } = runs.keeping(() => {
-    var pool = Pool.new()
-    _ = pool.set_target(4, just_release)
-    leases = List.filled_by(4, _ => pool.acquire() else panic("the host is too small"))
-    _ = pool.set_target(2, (edit _release) => fail down)
-    expect pool.free(leases[0]) == :kept and pool.free(leases[3]) is :failed(_)
-    pool.close()
-  })
+  var host = FakeHost.new(4)
+  Closed { free, busy, .. } = with Host = edit host {
+    runs.keeping(() => {
+      var pool = Pool.new()
+      _ = pool.set_target(4, just_release)
+      leases = List.filled_by(4, _ => pool.acquire() else panic("the host is too small"))
+      _ = pool.set_target(2, (edit _release) => fail down)
+      expect pool.free(leases[0]) == :kept and pool.free(leases[3]) is :failed(_)
+      pool.close()
+    })
+  }
 
-  for deed in take free { Host.release(deed) }
-  expect Host.lent.size == 2
-  for deed in take busy { Host.release(deed) }
-  expect Host.lent.is_empty() and Host.release.calls.size == 4
+  expect host.lent.size == 4
+  for deed in take free { host.release(deed) }
+  expect host.lent.size == 2
+  for deed in take busy { host.release(deed) }
+  expect host.lent.is_empty()
 }
 
 test "raising the target withdraws marks before it allocates" {

@@ -27,9 +27,16 @@ refuses move-borrowed 'pub fn keep(edit release: Release) -> Release { take rele
 refuses private-field 'pub fn forge(page: Page) -> Release { Release { page, mark: none } }'
 refuses private-field 'pub fn redirect(edit release: Release) { release.page = Page(1) }'
 
+# A handler has its page's number, but no deed.
 refuses type-mismatch 'pub fn on_freed(edit release: Release) { Host.release(release.page) }'
-refuses private-field 'pub fn forge(page: Page) { Host.release(Deed { page }) }'
-refuses not-public 'pub fn forge(page: Page) { Host.release(Deed.new(page)) }'
+refuses type-mismatch 'type Memory {}
+Memory is Host {
+  fn allocate(self) -> Page? { none }
+  fn release(self, take _deed: Deed) {}
+}
+pub fn on_freed(edit release: Release) { Memory {}.release(release.page) }'
+refuses private-field 'pub fn forge(page: Page) -> Deed { Deed { page } }'
+refuses not-public 'pub fn forge(page: Page) -> Deed { Deed.new(page) }'
 refuses private-field 'pub fn redirect(edit deed: Deed) { deed.page = Page(1) }'
 refuses unmet-trait 'pub fn twin(deed: Deed) -> Deed { copy deed }'
 
