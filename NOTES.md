@@ -13,12 +13,21 @@ None.
 7. No mark is forgotten. Each ends as a release or is withdrawn.
 8. A free only ever takes back the page of the guest that holds that lease, and only once.
 9. The host gets a page back at most once for each time that it lent it, whatever a handler does with what it's given.
+10. While an urgent mark is waiting, the pool has no free page.
+11. Moving a mark never makes or loses one, changes its handler or the target, or takes a page from a guest.
+
+A mark is *waiting* while a guest still has its page. Rules 1 to 9 hold for ordinary and urgent marks alike.
 
 ## Other rules
 - The target is the number of free and busy pages. If the host runs out during a raise, the target stays at what the pool got, so a later call with a larger number is a raise.
 - The pool chooses which busy pages to mark, and promises no order.
-- A mark stays on its page, even if an unmarked page is freed sooner. That page stays in the pool as a free one, and the shrink finishes only when the marked pages are freed.
-- A raise first withdraws the marks of pages that were freed but whose handlers failed before releasing them. Those pages become free, and their handlers are neither retried nor told.
+- An ordinary mark stays on its page, even if an unmarked page is freed sooner. Unless an urgent mark takes it, that page stays in the pool as a free one.
+- A waiting urgent mark moves, with its handler, to the next unmarked page that's freed, and the page that it left is busy again. A freed page that has a mark of its own uses that one. A mark whose handler has run never moves.
+- Marks move in the order in which they became urgent. Among those that did so in one call, the pool chooses.
+- An urgent shrink makes only its own marks urgent. Hurrying makes every waiting ordinary mark urgent, and moves those marks at once to any free pages. It runs no handler that had already failed, and doesn't make later shrinks urgent.
+- A hurry counts a page as released if the host got it, even if its handler then failed. It doesn't count one whose handler failed first.
+- While an urgent mark is waiting, a raise withdraws only waiting marks: first the ordinary ones, and then the urgent ones, beginning with those that became urgent last.
+- Once no urgent mark is waiting, even partway through a call, a raise first withdraws the marks of pages that were freed but whose handlers failed before releasing them. Those pages become free, and their handlers are neither retried nor told.
 - A release can't be withdrawn. A handler that failed after its release is still retried after a raise.
 - Free pages that go back at once have no handler.
 - Closing a pool withdraws its marks, releases nothing, and hands the pages to the caller. It drops the handlers that are waiting for a retry, and lists the pages that those had already released.
