@@ -48,6 +48,10 @@ HandlerError is Shown {
   fn text(self) -> Text { @reason }
 }
 
+// An ordinary mark waits for its own page to be freed. An urgent one also takes any unmarked page
+// that's freed sooner, so new guests get no pages while it waits.
+pub type Urgency = ordinary | urgent
+
 pub type Deed = deeds.Deed
 pub type Lease = leases.Lease
 pub type Release = marks.Release
@@ -178,10 +182,19 @@ pub fn Pool.surplus_pages(self) -> List<Page> {
 // The number of handlers that `retry` would run.
 pub fn Pool.retries_due(self) -> Int { @stalled.size + @unfinished.size }
 
+// The number of urgent marks whose pages guests still have.
+pub fn Pool.urgent_waiting(self) -> Int { @marked.urgent.size }
+
 // Lowering the target releases free pages, and then marks busy ones as surplus, storing `handler`
 // with each. Raising it withdraws marks, whose handlers then never run, and only then allocates new
-// pages. If the host runs out, the target stops at what the pool could get.
-pub fn Pool.set_target(edit self, target: Size, handler: Handler) -> Resize uses Host {
+// pages. If the host runs out, the target stops at what the pool could get. `urgency` only applies
+// to the marks that this call makes.
+pub fn Pool.set_target(
+  edit self,
+  target: Size,
+  handler: Handler,
+  urgency: Urgency = :ordinary,
+) -> Resize uses Host {
   spec lowered_by = max((old self).target() - target, 0)
   spec raised_by = max(target - (old self).target(), 0)
 
@@ -207,22 +220,24 @@ pub fn Pool.set_target(edit self, target: Size, handler: Handler) -> Resize uses
       == (((old self).has(page) and not host_got(page)) or Host.allocate returned some(page))
   }
 
-  // The pages that it marks get this handler, and the other surplus ones keep theirs.
-  claim @marks_only_with(handler, old self)
+  // The pages that it marks get this handler and urgency, and the other surplus ones keep theirs.
+  claim @marks_only_with(handler, urgency, old self)
+  claim @marked.line.keeps_order_of(old @marked.line)
 
   // Marks don't move, since it only makes them in a shrink and only withdraws them in a raise.
   claim if lowered_by == 0 { Job.new never called }
   claim Job.withdraw.calls.size == result.withdrawn
 
-  // Stalled pages' marks are withdrawn first, and a handler that has released its page stays due.
-  claim @stalled.size == max(old @stalled.size - result.withdrawn, 0)
+  // Marks are withdrawn in their order, and a handler that has released its page stays due.
+  claim if lowered_by == 0 { @withdrew_in_order(result.withdrawn, old self) }
+  claim if lowered_by > 0 { identical(@stalled, old @stalled) }
   claim identical(@unfinished, old @unfinished)
 
   claim never uses Host.allocate except [Pool.allocate_page]
   claim Job.run never called
 
   if target < @target() {
-    @shrink_by(@target() - target, handler)
+    @shrink_by(@target() - target, handler, urgency)
   } else {
     @grow_by(target - @target())
   }
@@ -300,7 +315,7 @@ pub fn Pool.free(edit self, lease: Lease) -> Freed fails NotInUse uses Host, tas
   // Every page that's still surplus keeps its handler.
   claim @marked.is_part_of(old @marked)
   claim every other, job in @stalled {
-    holds(old @stalled, other, job) or holds(old @marked.ordinary, other, job)
+    holds(old @stalled, other, job) or (old @marked).holds(other, job)
   }
 
   spec has_failed = succeeds and result is :failed(_)
@@ -429,7 +444,7 @@ pub fn Pool.close(take self) -> Closed {
   }
 }
 
-fn Pool.shrink_by(edit self, count: Size, handler: Handler) -> Resize {
+fn Pool.shrink_by(edit self, count: Size, handler: Handler, urgency: Urgency) -> Resize {
   released = min(count, @free_pages.size)
   for done in 0..released {
     invariant @free_pages.size == old @free_pages.size - done
@@ -442,7 +457,7 @@ fn Pool.shrink_by(edit self, count: Size, handler: Handler) -> Resize {
     @release_free_page()
   }
 
-  if count > released { @mark_busy_pages(count - released, handler) }
+  if count > released { @mark_busy_pages(count - released, handler, urgency) }
   Resize { released, marked: count - released }
 }
 
@@ -454,7 +469,7 @@ fn Pool.grow_by(edit self, count: Size) -> Resize {
   claim result.released == 0 and result.marked == 0
   claim if result.missing > 0 { Host.allocate returned none }
   claim @surplus() == (old self).surplus() - result.withdrawn
-  claim @stalled.size == max(old @stalled.size - result.withdrawn, 0)
+  claim @withdrew_in_order(result.withdrawn, old self)
   claim every page: Page { @is_in_use(page) == (old self).is_in_use(page) }
   claim @marked.is_part_of(old @marked)
   claim every page, job in @stalled { holds(old @stalled, page, job) }
@@ -484,10 +499,10 @@ fn Pool.release_free_page(edit self) {
   @total_released += 1
 }
 
-fn Pool.mark_busy_pages(edit self, count: Size, handler: Handler) {
+fn Pool.mark_busy_pages(edit self, count: Size, handler: Handler, urgency: Urgency) {
   handler_id = @handlers.add(handler, job_count: count)
   for done in 0..count {
-    invariant @keeps_pages_of(old self) and @marks_only_with(handler, old self)
+    invariant @keeps_pages_of(old self) and @marks_only_with(handler, urgency, old self)
     invariant @busy_pages.size == old @busy_pages.size - done
     invariant every page in @busy_pages { (old @busy_pages).has(page) }
     invariant every id: HandlerId {
@@ -495,16 +510,17 @@ fn Pool.mark_busy_pages(edit self, count: Size, handler: Handler) {
     }
 
     page = remove_last(edit @busy_pages)
-    @marked.add(page, Job.new(page, handler_id))
+    @marked.add(page, Job.new(page, handler_id), urgency)
     @total_reduction += 1
   }
 }
 
-// Stalled pages come first, since a guest can have one straight away.
+// Stalled pages come first, since a guest can have one straight away. But no page may become free
+// while an urgent mark is waiting.
 fn Pool.withdraw_mark(edit self) {
   claim @keeps_pages_of(old self)
 
-  if @stalled.is_empty() {
+  if @stalled.is_empty() or @urgent_waiting() > 0 {
     page = @marked.next_to_withdraw()
     @marked.remove(page).withdraw(edit @handlers)
     @busy_pages.add(page)
@@ -627,14 +643,35 @@ spec fn Pool.jobs_with(self, id: HandlerId) -> Int {
     + @unfinished.count(job => job.handler_id == id)
 }
 
-// Each page that has been marked since then has this handler, and no other mark has changed.
-spec fn Pool.marks_only_with(self, handler: Handler, earlier: Pool) -> Bool {
+// Each page that has been marked since then has this handler and urgency, and no other mark has
+// changed.
+spec fn Pool.marks_only_with(self, handler: Handler, urgency: Urgency, earlier: Pool) -> Bool {
   (every page, job in @stalled { holds(earlier.stalled, page, job) })
-    and every page, job in @marked.ordinary {
+    and (every page, job in @marked.ordinary {
       if earlier.busy_pages.has(page) {
-        @handlers.holds(job.handler_id, handler)
+        urgency is :ordinary and @handlers.holds(job.handler_id, handler)
       } else {
         holds(earlier.marked.ordinary, page, job)
       }
+    })
+    and every page, job in @marked.urgent {
+      if earlier.busy_pages.has(page) {
+        urgency is :urgent and @handlers.holds(job.handler_id, handler)
+      } else {
+        holds(earlier.marked.urgent, page, job)
+      }
     }
+}
+
+// That many marks have been withdrawn since then. If an urgent one was waiting, the ordinary ones
+// went first, then the urgent ones from the back of their line, and then those of stalled pages.
+// Otherwise those of stalled pages went first.
+spec fn Pool.withdrew_in_order(self, count: Int, earlier: Pool) -> Bool {
+  if earlier.marked.urgent.is_empty() {
+    @stalled.size == max(earlier.stalled.size - count, 0)
+  } else {
+    @marked.ordinary.size == max(earlier.marked.ordinary.size - count, 0)
+      and @marked.size() == max(earlier.marked.size() - count, 0)
+      and @marked.line.is_front_of(earlier.marked.line)
+  }
 }

@@ -71,3 +71,10 @@ internal spec fn Line.keeps_order_of(self, earlier: Line) -> Bool {
     if earlier.has(page) { turn == earlier.turns[page] } else { turn >= earlier.end }
   }
 }
+
+// The pages that have left since then were behind all of those that are still here.
+internal spec fn Line.is_front_of(self, earlier: Line) -> Bool {
+  every kept: Page, gone: Page {
+    if @has(kept) and earlier.has(gone) and not @has(gone) { earlier.is_ahead(kept, gone) }
+  }
+}

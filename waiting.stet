@@ -1,35 +1,57 @@
 // The marks that are waiting, which are those whose pages guests still have.
 
 import ./handlers { HandlerId }
-import ./hugepool { Page }
+import ./hugepool { Page, Urgency }
+import ./line { Line }
 import ./marks { Job }
 
-internal type Waiting { internal readonly ordinary: Map<Page, Job> }
-  claim every page, job in @ordinary { job.can_release(page) }
+internal type Waiting {
+  internal readonly ordinary: Map<Page, Job>,
+  internal readonly urgent: Map<Page, Job>,
+  internal readonly line: Line,  // The urgent marks' pages, in the order that those became urgent.
+}
+  claim every page, job in @ordinary { job.can_release(page) and not @urgent.has(page) }
+  claim every page, job in @urgent { job.can_release(page) }
+  claim every page: Page { @line.has(page) == @urgent.has(page) }
 
-internal fn Waiting.new() -> Waiting { Waiting { ordinary: Map() } }
+internal fn Waiting.new() -> Waiting {
+  Waiting { ordinary: Map(), urgent: Map(), line: Line.new() }
+}
 
-internal fn Waiting.size(self) -> Int { @ordinary.size }
+internal fn Waiting.size(self) -> Int { @ordinary.size + @urgent.size }
 
-internal fn Waiting.has(self, page: Page) -> Bool { @ordinary.has(page) }
+internal fn Waiting.has(self, page: Page) -> Bool { @ordinary.has(page) or @urgent.has(page) }
 
-internal fn Waiting.pages(self) -> List<Page> { @ordinary.keys() }
+internal fn Waiting.pages(self) -> List<Page> { @ordinary.keys() + @urgent.keys() }
 
-internal fn Waiting.add(edit self, page: Page, take job: Job) {
-  proved require job.can_release(page)
+internal fn Waiting.add(edit self, page: Page, take job: Job, urgency: Urgency) {
+  proved require job.can_release(page) and not @has(page)
 
-  add_job(edit @ordinary, page, job)
+  match urgency {
+    :ordinary => add_job(edit @ordinary, page, job)
+    :urgent => {
+      add_job(edit @urgent, page, job)
+      @line.join(page)
+    }
+  }
 }
 
 internal fn Waiting.remove(edit self, page: Page) -> Job {
-  @ordinary.swap_remove(page) else panic("the page has a waiting mark")
+  if @ordinary.swap_remove(page) is some(job) { return job }
+  @line.leave(page)
+  @urgent.swap_remove(page) else panic("a page in the line has an urgent mark")
 }
 
-internal fn Waiting.next_to_withdraw(self) -> Page { @ordinary.key_at(@ordinary.size - 1) }
+// Ordinary marks are withdrawn first, and then those that became urgent last.
+internal fn Waiting.next_to_withdraw(self) -> Page {
+  if @ordinary.is_empty() { return @line.last() else panic("a mark is waiting") }
+  @ordinary.key_at(@ordinary.size - 1)
+}
 
 internal fn Waiting.drop_empty(take self) {
-  Waiting { ordinary } = take self
+  Waiting { ordinary, urgent, .. } = take self
   ordinary.drop_empty()
+  urgent.drop_empty()
 }
 
 internal fn add_job(edit jobs: Map<Page, Job>, page: Page, take job: Job) {
@@ -41,12 +63,19 @@ internal spec fn holds(jobs: Map<Page, Job>, page: Page, job: Job) -> Bool {
   jobs.has(page) and identical(jobs[page], job)
 }
 
-// Each of these marks was waiting then, on the same page and with the same handler.
+internal spec fn Waiting.holds(self, page: Page, job: Job) -> Bool {
+  holds(@ordinary, page, job) or holds(@urgent, page, job)
+}
+
+// Each of these marks was waiting then, with the same page, handler, urgency and turn.
 internal spec fn Waiting.is_part_of(self, earlier: Waiting) -> Bool {
-  every page, job in @ordinary { holds(earlier.ordinary, page, job) }
+  (every page, job in @ordinary { holds(earlier.ordinary, page, job) })
+    and (every page, job in @urgent { holds(earlier.urgent, page, job) })
+    and @line.keeps_order_of(earlier.line)
 }
 
 // The number of these marks that have this handler.
 internal spec fn Waiting.jobs_with(self, id: HandlerId) -> Int {
   @ordinary.count((_, job) => job.handler_id == id)
+    + @urgent.count((_, job) => job.handler_id == id)
 }
