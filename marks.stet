@@ -48,6 +48,17 @@ internal fn Job.new(page: Page, handler_id: HandlerId) -> Job {
   Job { release: Release { page, mark: Mark { page } }, handler_id }
 }
 
+// Points an unused mark at another page. It's still the same mark, with the same handler.
+internal fn Job.moved_to(take self, page: Page) -> Job {
+  proved require not @is_spent()
+  claim result.can_release(page) and result.handler_id == old @handler_id
+
+  var job = take self
+  job.release.page = page
+  if edit job.release.mark is some(mark) { mark.page = page }
+  job
+}
+
 // Runs the handler, and returns none if it succeeded. In that case the page has been released, here
 // if not by the handler.
 internal fn Job.run(edit self, handlers: Handlers) -> Failed? {

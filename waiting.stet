@@ -63,8 +63,8 @@ internal spec fn holds(jobs: Map<Page, Job>, page: Page, job: Job) -> Bool {
   jobs.has(page) and identical(jobs[page], job)
 }
 
-internal spec fn Waiting.holds(self, page: Page, job: Job) -> Bool {
-  holds(@ordinary, page, job) or holds(@urgent, page, job)
+internal spec fn Waiting.handler_id(self, page: Page) -> HandlerId? {
+  @ordinary.get(page)?.handler_id else @urgent.get(page)?.handler_id
 }
 
 // Each of these marks was waiting then, with the same page, handler, urgency and turn.

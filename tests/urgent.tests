@@ -1,5 +1,7 @@
 // Urgent shrinks and hurrying.
-import hugepool { Counts, FakeHost, Host, Lease, Page, Pool, Release, Resize }
+import hugepool {
+  Counts, Failed, FakeHost, Freed, HandlerError, Host, Lease, NotInUse, Page, Pool, Release, Resize,
+}
 import runs
 
 with Host = FakeHost.new(8)
@@ -20,6 +22,13 @@ fn q(edit release: Release) { succeeding(edit release, "Q") }
 
 fn r(edit release: Release) { succeeding(edit release, "R") }
 
+const down = HandlerError { reason: "the balancer is down" }
+
+fn failing(edit release: Release) {
+  Witness.ran("failing", release.page)
+  fail down
+}
+
 // Runs `check` on a pool whose pages are all busy, and gives it their leases.
 fn with_full_pool(size: Size, check: scope fn(edit Pool, edit List<Lease>)) {
   runs.keeping(() => {
@@ -29,6 +38,23 @@ fn with_full_pool(size: Size, check: scope fn(edit Pool, edit List<Lease>)) {
     check(edit pool, edit guests)
     _ = pool.close()
   })
+}
+
+// Picks a guest whose page isn't listed as surplus, and takes it off the list.
+fn unmarked(pool: Pool, edit guests: List<Lease>) -> Lease {
+  surplus = pool.surplus_pages()
+  guests.remove(
+    guests.find_where(lease => not surplus.has(lease.page)) else panic("all are marked")
+  )
+}
+
+fn guest_of(page: Page, edit guests: List<Lease>) -> Lease {
+  guests.remove(guests.find_where(lease => lease.page == page) else panic("no guest has {page}"))
+}
+
+fn free_unmarked(edit pool: Pool, edit guests: List<Lease>) -> Freed {
+  lease = unmarked(pool, edit guests)
+  pool.free(lease)
 }
 
 test "an urgent shrink releases free pages first, and only its own marks are urgent" {
@@ -77,4 +103,70 @@ test "closing treats both kinds of mark alike" {
 
   expect closed.busy.size == 3 and closed.free.is_empty() and closed.unfinished.is_empty()
   expect Host.release never called and Witness.ran never called
+}
+
+test "an urgent shrink takes the first pages to be freed" {
+  with_full_pool(4, (edit pool, edit guests) => {
+    expect pool.set_target(2, p, :urgent) == Resize { marked: 2 } and pool.urgent_waiting() == 2
+
+    for lease in [unmarked(pool, edit guests), unmarked(pool, edit guests)] {
+      expect pool.free(lease) == :released
+      expect Witness.ran("P", lease.page) called and not Host.lent.has(lease.page)
+    }
+
+    expect pool.counts() == Counts { size: 2, busy: 2 } and pool.urgent_waiting() == 0
+    expect pool.surplus_pages().is_empty()
+    for lease in guests { expect pool.free(lease) == :kept }
+    expect Witness.ran.calls.size == 2 and pool.total_released == 2
+  })
+}
+
+test "urgent marks move in order, and only to an unmarked page whose free is accepted" {
+  with_full_pool(5, (edit pool, edit guests) => {
+    _ = pool.set_target(4, p)
+    with_p = guest_of(pool.surplus_pages()[0], edit guests)
+    _ = pool.set_target(3, q, :urgent)
+    _ = pool.set_target(2, r, :urgent)
+
+    first = unmarked(pool, edit guests)
+    expect pool.free(first) == :released and Witness.ran("Q", first.page) called
+    expect pool.free(with_p) == :released and Witness.ran("P", with_p.page) called
+    expect pool.urgent_waiting() == 1
+    expect pool.free(first) fails NotInUse { page: first.page }
+    expect pool.urgent_waiting() == 1
+
+    second = unmarked(pool, edit guests)
+    expect pool.free(second) == :released and Witness.ran("R", second.page) called
+    expect pool.free(guests[0]) == :kept and Witness.ran.calls.size == 3
+  })
+}
+
+test "a page with an urgent mark of its own uses that one, and the others keep their order" {
+  with_full_pool(5, (edit pool, edit guests) => {
+    _ = pool.set_target(4, p, :urgent)
+    with_p = pool.surplus_pages()[0]
+    _ = pool.set_target(3, q, :urgent)
+    with_q = pool.surplus_pages().filter(page => page != with_p)[0]
+    _ = pool.set_target(2, r, :urgent)
+
+    expect pool.free(guest_of(with_q, edit guests)) == :released
+    for _ in 0..2 { expect free_unmarked(edit pool, edit guests) == :released }
+    expect Witness.ran.calls.map(call => call.args.name).join("") == "QPR"
+  })
+}
+
+test "a raise frees no page while an urgent mark is waiting" {
+  with_full_pool(4, (edit pool, edit guests) => {
+    _ = pool.set_target(3, p)
+    _ = pool.set_target(1, failing, :urgent)
+    lease = unmarked(pool, edit guests)
+    expect pool.free(lease) == :failed(Failed { page: lease.page, is_released: false, error: down })
+
+    expect pool.set_target(2, p) == Resize { withdrawn: 1 } and pool.urgent_waiting() == 1
+    expect pool.counts().free == 0 and pool.retries_due() == 1
+    expect pool.set_target(3, p) == Resize { withdrawn: 1 } and pool.urgent_waiting() == 0
+    expect pool.counts().free == 0 and pool.retries_due() == 1
+    expect pool.set_target(5, p) == Resize { withdrawn: 1, allocated: 1 }
+    expect pool.counts() == Counts { size: 5, free: 2, busy: 3 } and pool.retries_due() == 0
+  })
 }
