@@ -42,10 +42,23 @@ internal fn Waiting.remove(edit self, page: Page) -> Job {
   @urgent.swap_remove(page) else panic("a page in the line has an urgent mark")
 }
 
+// Makes every ordinary mark urgent, behind those that already are.
+internal fn Waiting.make_urgent(edit self) {
+  claim @ordinary.is_empty() and @urgent.size == (old self).size()
+  claim @keeps_marks_of(old self)
+
+  while not @ordinary.is_empty() {
+    page = @last_ordinary()
+    job = @remove(page)
+    @add(page, job, :urgent)
+  }
+}
+
+internal fn Waiting.last_ordinary(self) -> Page { @ordinary.key_at(@ordinary.size - 1) }
+
 // Ordinary marks are withdrawn first, and then those that became urgent last.
 internal fn Waiting.next_to_withdraw(self) -> Page {
-  if @ordinary.is_empty() { return @line.last() else panic("a mark is waiting") }
-  @ordinary.key_at(@ordinary.size - 1)
+  if @ordinary.is_empty() { @line.last() else panic("a mark is waiting") } else { @last_ordinary() }
 }
 
 internal fn Waiting.drop_empty(take self) {
@@ -71,6 +84,13 @@ internal spec fn Waiting.handler_id(self, page: Page) -> HandlerId? {
 internal spec fn Waiting.is_part_of(self, earlier: Waiting) -> Bool {
   (every page, job in @ordinary { holds(earlier.ordinary, page, job) })
     and (every page, job in @urgent { holds(earlier.urgent, page, job) })
+    and @line.keeps_order_of(earlier.line)
+}
+
+// The same pages have marks as then, with the same handlers, and the urgent ones keep their turns.
+spec fn Waiting.keeps_marks_of(self, earlier: Waiting) -> Bool {
+  (every page: Page { @handler_id(page) == earlier.handler_id(page) })
+    and (every id: HandlerId { @jobs_with(id) == earlier.jobs_with(id) })
     and @line.keeps_order_of(earlier.line)
 }
 

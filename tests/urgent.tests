@@ -1,6 +1,7 @@
 // Urgent shrinks and hurrying.
 import hugepool {
-  Counts, Failed, FakeHost, Freed, HandlerError, Host, Lease, NotInUse, Page, Pool, Release, Resize,
+  Counts, Failed, FakeHost, Freed, HandlerError, Host, Hurried, Lease, NotInUse, Page, Pool,
+  Release, Resize,
 }
 import runs
 
@@ -27,6 +28,22 @@ const down = HandlerError { reason: "the balancer is down" }
 fn failing(edit release: Release) {
   Witness.ran("failing", release.page)
   fail down
+}
+
+fn failing_once_after_release(edit release: Release) {
+  is_retry = release.is_committed()
+  succeeding(edit release, "failing once")
+  if not is_retry { fail down }
+}
+
+port Balancer {
+  is_up() -> Bool
+}
+
+fn asking_first(edit release: Release) {
+  Witness.ran("asking first", release.page)
+  if not Balancer.is_up() { fail down }
+  release.commit()
 }
 
 // Runs `check` on a pool whose pages are all busy, and gives it their leases.
@@ -168,5 +185,91 @@ test "a raise frees no page while an urgent mark is waiting" {
     expect pool.counts().free == 0 and pool.retries_due() == 1
     expect pool.set_target(5, p) == Resize { withdrawn: 1, allocated: 1 }
     expect pool.counts() == Counts { size: 5, free: 2, busy: 3 } and pool.retries_due() == 0
+  })
+}
+
+test "hurrying moves ordinary marks to free pages, and makes the rest urgent" {
+  with_full_pool(4, (edit pool, edit guests) => {
+    _ = pool.set_target(2, p)
+    for _ in 0..2 { expect free_unmarked(edit pool, edit guests) == :kept }
+    new_guest = pool.acquire() else panic("two pages are free")
+
+    expect pool.hurry() == Hurried { made_urgent: 2, released: 1 }
+    expect pool.counts() == Counts { size: 3, busy: 2, surplus: 1 }
+    expect pool.target() == 2 and pool.total_reduction == 2
+    expect pool.hurry() == Hurried {}
+    expect pool.free(new_guest) == :released and pool.counts() == Counts { size: 2, busy: 2 }
+  })
+}
+
+test "a mark whose handler has run stays on its page" {
+  for is_up in [false, true] { Balancer.is_up.answer_next(is_up) }
+  with_full_pool(3, (edit pool, edit guests) => {
+    _ = pool.set_target(2, asking_first, :urgent)
+    x = unmarked(pool, edit guests)
+    expect pool.free(x) == :failed(Failed { page: x.page, is_released: false, error: down })
+    expect pool.surplus_pages() == [x.page] and pool.urgent_waiting() == 0
+    expect pool.retries_due() == 1
+
+    expect pool.free(guests[0]) == :kept
+    expect pool.hurry() == Hurried {} and Witness.ran.calls.size == 1
+    expect pool.retry().is_empty()
+    expect Witness.ran.calls.map(call => call.args.page) == [x.page, x.page]
+    expect Host.release.calls.size == 1 and not Host.lent.has(x.page)
+    expect pool.counts() == Counts { size: 2, free: 1, busy: 1 }
+  })
+}
+
+test "hurried marks wait behind those that were already urgent" {
+  with_full_pool(4, (edit pool, edit guests) => {
+    _ = pool.set_target(3, p)
+    _ = pool.set_target(2, q, :urgent)
+    expect pool.hurry() == Hurried { made_urgent: 1 }
+    _ = pool.set_target(1, r, :urgent)
+    expect pool.set_target(2, p) == Resize { withdrawn: 1 }
+
+    for _ in 0..2 { expect free_unmarked(edit pool, edit guests) == :released }
+    for lease in guests { expect pool.free(lease) == :kept }
+    expect Witness.ran.calls.map(call => call.args.name).join("") == "QP"
+  })
+}
+
+test "a hurry counts pages whose handlers fail after releasing them" {
+  with_full_pool(4, (edit pool, edit guests) => {
+    _ = pool.set_target(2, failing_once_after_release)
+    freed = [unmarked(pool, edit guests), unmarked(pool, edit guests)]
+    for lease in freed { expect pool.free(lease) == :kept }
+
+    hurried = pool.hurry()
+    expect hurried.made_urgent == 2 and hurried.released == 2
+    expect hurried.failures.sorted_by(failed => failed.page)
+      == freed
+        .map(lease => Failed { page: lease.page, is_released: true, error: down })
+        .sorted_by(failed => failed.page)
+
+    expect pool.retry().is_empty() and Host.release.calls.size == 2
+    expect Host.lent == Set.of(guests.map(lease => lease.page))
+    expect pool.counts() == Counts { size: 2, busy: 2 }
+  })
+}
+
+test "a hurry doesn't count a page whose handler fails first, and goes on to the rest" {
+  for is_up in [false, true] { Balancer.is_up.answer_next(is_up) }
+  with_full_pool(4, (edit pool, edit guests) => {
+    _ = pool.set_target(2, asking_first)
+    for _ in 0..2 { expect free_unmarked(edit pool, edit guests) == :kept }
+
+    hurried = pool.hurry()
+    failed = Failed { page: pool.surplus_pages()[0], is_released: false, error: down }
+    expect hurried == Hurried { made_urgent: 2, released: 1, failures: [failed] }
+    expect pool.counts() == Counts { size: 3, busy: 2, surplus: 1 } and pool.retries_due() == 1
+  })
+}
+
+test "hurrying doesn't make later shrinks urgent" {
+  with_full_pool(3, (edit pool, edit guests) => {
+    expect pool.hurry() == Hurried {}
+    _ = pool.set_target(2, p)
+    expect pool.urgent_waiting() == 0 and free_unmarked(edit pool, edit guests) == :kept
   })
 }
