@@ -1,7 +1,8 @@
 // Compares the pool with a plain list of pages. The spec doesn't say which pages a pool picks, so
 // the model follows the pool's choice, once it has checked that the choice was allowed.
 import hugepool {
-  Counts, Failed, FakeHost, HandlerError, Host, Lease, NotInUse, Page, Pool, Release, Resize,
+  Counts, Failed, FakeHost, Freed, HandlerError, Host, Lease, NotInUse, Page, Pool, Release, Resize,
+  Urgency,
 }
 import runs
 
@@ -24,7 +25,13 @@ table Behavior        | commits: Size | is_failure: Bool {
 // The handlers that one step runs take turns at these, so that some fail while others succeed.
 type Behaviors = [Behavior; 3]
 
-type Step = set_target(Target) | acquire(Choice) | free(Choice, Behavior) | retry(Behaviors)
+type Step =
+  | set_target(Target)
+  | set_urgently(Target)
+  | acquire(Choice)
+  | free(Choice, Behavior)
+  | retry(Behaviors)
+  | hurry(Behaviors)
 
 // A handler is known by its page, and by the number of the step that stored it.
 data Stored { page: Page, step: Int }
@@ -69,6 +76,7 @@ type Model {
   free: List<Page> = [],
   busy: List<Page> = [],
   marked: List<Stored> = [],
+  urgent_since: Map<Page, Int> = Map(),  // The step in which each waiting urgent mark became so.
   stalled: List<Stored> = [],
   unfinished: List<Stored> = [],
   leases: Map<Page, Lease> = Map(),  // The ones that guests haven't freed yet.
@@ -83,7 +91,17 @@ fn pages_of(handlers: [Stored]) -> List<Page> { handlers.map(handler => handler.
 
 fn Model.pages(self) -> List<Page> { @free + @busy + pages_of(@marked + @stalled) }
 
-fn Model.lower(edit self, pool: Pool, by: Int, step: Int, resize: Resize) {
+// Takes off the waiting marks whose pages the pool no longer lists, and makes those pages busy.
+fn Model.unmark(edit self, pool: Pool) -> List<Stored> {
+  surplus = Set.of(pool.surplus_pages())
+  unmarked = @marked.filter(handler => not surplus.has(handler.page))
+  @marked.retain(handler => surplus.has(handler.page))
+  @urgent_since.retain((page, _) => surplus.has(page))
+  @busy += pages_of(unmarked)
+  unmarked
+}
+
+fn Model.lower(edit self, pool: Pool, by: Int, step: Int, urgency: Urgency, resize: Resize) {
   at_once = min(by, @free.size)
   expect resize == Resize { released: at_once, marked: by - at_once }
   @reduction += by
@@ -94,7 +112,10 @@ fn Model.lower(edit self, pool: Pool, by: Int, step: Int, resize: Resize) {
   chosen = @busy.filter(page => surplus.has(page))
   expect chosen.size == by - at_once
   @busy.retain(page => not chosen.has(page))
-  for page in chosen { @marked.push(Stored { page, step }) }
+  for page in chosen {
+    @marked.push(Stored { page, step })
+    if urgency is :urgent { @urgent_since[page] = step }
+  }
 }
 
 fn Model.raise(edit self, pool: Pool, by: Int, resize: Resize) {
@@ -102,20 +123,33 @@ fn Model.raise(edit self, pool: Pool, by: Int, resize: Resize) {
   allocated = min(by - withdrawn, host_groups * @group_size - @pages().size)
   expect resize == Resize { withdrawn, allocated, missing: by - withdrawn - allocated }
 
+  // An urgent mark is waiting until the last waiting mark of either kind has gone.
+  before_stalled = if @urgent_since.is_empty() { 0 } else { min(withdrawn, @marked.size) }
   surplus = Set.of(pool.surplus_pages())
   unstalled = @stalled.filter(handler => not surplus.has(handler.page))
-  expect unstalled.size == min(withdrawn, @stalled.size)
+  expect unstalled.size == min(withdrawn - before_stalled, @stalled.size)
   @stalled.retain(handler => not unstalled.has(handler))
   @free += pages_of(unstalled)
 
-  unmarked = @marked.filter(handler => not surplus.has(handler.page))
-  expect unmarked.size == withdrawn - unstalled.size
-  @marked.retain(handler => not unmarked.has(handler))
-  @busy += pages_of(unmarked)
+  // Ordinary marks go first, so the urgent ones that are left are the earliest.
+  earliest = @urgent_since.values().sorted()
+  expect @unmark(pool).size == withdrawn - unstalled.size
+  expect @urgent_since.values().sorted() == earliest.first_items(@marked.size)
 
   new_pages = Host.lent.difference(Set.of(@pages())).keys()
   expect new_pages.size == allocated
   @free += new_pages
+}
+
+fn Model.set_target(edit self, edit pool: Pool, groups: Target, urgency: Urgency, step: Int) {
+  target = groups * @group_size
+  change = target - (@free.size + @busy.size)
+  resize = pool.set_target(target, (edit release) => scripted(edit release, step), urgency)
+  if change < 0 {
+    @lower(pool, -change, step, urgency, resize)
+  } else {
+    @raise(pool, change, resize)
+  }
 }
 
 fn Model.note_run(edit self, run: Run) {
@@ -133,17 +167,58 @@ fn Model.free_page(edit self, edit pool: Pool, page: Page, behavior: Behavior) {
   lease = @leases.swap_remove(page) else return
   @used_leases.push(lease)
   Handlers.set_behaviors([behavior; 3])
+  freed = pool.free(lease) catch e { panic("{e}") }
   if @busy.find(page) is some(at) {
-    expect pool.free(lease) == :kept
-    @free.push(@busy.remove(at))
+    _ = @busy.remove(at)
+    if @urgent_since.is_empty() {
+      expect freed == :kept
+      @free.push(page)
+    } else {
+      @expect_run(Stored { page, step: @moved_mark(pool).step }, behavior, freed)
+    }
   } else {
     at = @marked.find_where(handler => handler.page == page) else panic("no guest had {page}")
-    run = Run { handler: @marked.remove(at), was_committed: false, behavior }
-    expect pool.free(lease)
-      == if run.failure() is some(failed) { :failed(failed) } else { :released }
-    expect Handlers.take_runs() == [run]
+    @urgent_since.swap_remove(page)
+    handler = @marked.remove(at)
+    @expect_run(handler, behavior, freed)
+  }
+}
+
+// Finds the mark that a free has moved, which has to be one of those that became urgent first.
+fn Model.moved_mark(edit self, pool: Pool) -> Stored {
+  since = copy @urgent_since
+  moved = @unmark(pool)
+  expect moved.size == 1 and since.get(moved[0].page) == since.values().min()
+  moved[0]
+}
+
+fn Model.expect_run(edit self, handler: Stored, behavior: Behavior, freed: Freed) {
+  run = Run { handler, was_committed: false, behavior }
+  expect freed == if run.failure() is some(failed) { :failed(failed) } else { :released }
+  expect Handlers.take_runs() == [run]
+  @note_run(run)
+}
+
+fn Model.hurry(edit self, edit pool: Pool, behaviors: Behaviors, step: Int) {
+  ordinary = pages_of(@marked).filter(page => not @urgent_since.has(page))
+  for page in ordinary { @urgent_since[page] = step }
+
+  Handlers.set_behaviors(behaviors)
+  hurried = pool.hurry()
+  ran = Handlers.take_runs()
+  moved = @unmark(pool)
+  expect moved.size == min(ordinary.size, @free.size)
+  expect ran.map(run => run.handler.step).sorted() == moved.map(handler => handler.step).sorted()
+
+  released_earlier = @released
+  for run in ran {
+    expect not run.was_committed
+    _ = @free.remove(@free.find(run.handler.page) else panic("{run.handler.page} wasn't free"))
     @note_run(run)
   }
+
+  expect hurried.made_urgent == ordinary.size and hurried.released == @released - released_earlier
+  expect hurried.failures == ran.filter_map(run => run.failure())
 }
 
 // Every free that has been sent so far arrives again. None of them may change anything.
@@ -166,12 +241,8 @@ fn Model.retry(edit self, edit pool: Pool, behaviors: Behaviors) {
 
 fn Model.take_step(edit self, edit pool: Pool, number: Int, step: Step) {
   match step {
-    :set_target(groups) => {
-      target = groups * @group_size
-      change = target - (@free.size + @busy.size)
-      resize = pool.set_target(target, (edit release) => scripted(edit release, number))
-      if change < 0 { @lower(pool, -change, number, resize) } else { @raise(pool, change, resize) }
-    }
+    :set_target(groups) => @set_target(edit pool, groups, :ordinary, number)
+    :set_urgently(groups) => @set_target(edit pool, groups, :urgent, number)
     :acquire(extra) => for _ in 0..(extra + 1) * @group_size {
       if pool.acquire() is some(lease) {
         page = lease.page
@@ -185,6 +256,7 @@ fn Model.take_step(edit self, edit pool: Pool, number: Int, step: Step) {
       @free_page(edit pool, Page(choice * @group_size + number_in_group), behavior)
     }
     :retry(behaviors) => @retry(edit pool, behaviors)
+    :hurry(behaviors) => @hurry(edit pool, behaviors, number)
   }
 }
 
@@ -194,6 +266,8 @@ fn Model.compare(self, pool: Pool) {
   expect pool.target() == @free.size + @busy.size
   expect pool.surplus_pages().sorted() == pages_of(@marked + @stalled).sorted()
   expect pool.retries_due() == @stalled.size + @unfinished.size
+  expect pool.urgent_waiting() == @urgent_since.size
+  expect pool.urgent_waiting() == 0 or pool.counts().free == 0
   expect Host.lent == Set.of(@pages()) and Host.lent.size == size
   expect pool.total_reduction == @reduction and pool.total_released == @released
   expect Host.release.calls.size == @released and @released + @surplus() <= @reduction
@@ -242,6 +316,27 @@ type FewSteps = List<Step> where it.size <= 8
 test "a large pool agrees with the model" (steps: FewSteps)
     with Host = FakeHost.new(host_groups * large_group) {
   follow(half_done_shrink + steps, large_group)
+}
+
+// Between them, these have marks of each kind from several shrinks, and free and stalled pages.
+const mixed_shrinks: List<List<Step>> = [
+  [:set_target(4), :set_urgently(3), :set_urgently(2)],
+  [:set_urgently(4), :set_target(3), :set_urgently(1), :free(0, :fail_without_commit)],
+  [:set_target(4), :set_target(3), :set_target(2), :free(0, :commit), :free(1, :commit)],
+]
+
+fn follow_mixed_shrinks(steps: [Step], group_size: Size) {
+  full: List<Step> = [:set_target(5), :acquire(4)]
+  follow(full + mixed_shrinks[each(0..mixed_shrinks.size)] + steps, group_size)
+}
+
+test "a pool in the middle of several shrinks agrees with the model" (steps: List<Step>) {
+  follow_mixed_shrinks(steps, 1)
+}
+
+test "a large pool in the middle of several shrinks agrees with the model" (steps: FewSteps)
+    with Host = FakeHost.new(host_groups * large_group) {
+  follow_mixed_shrinks(steps, large_group)
 }
 
 test "each kind of handler works on every page of a large pool"
