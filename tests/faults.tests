@@ -22,7 +22,7 @@ FakeBalancer is Balancer {
 
 with Host = FakeHost.new(4), Balancer = FakeBalancer {}, Events = Queue<Event>.new(8)
 
-type Event = freed(Lease) | target(Size) | new_guest
+type Event = freed(Lease) | target(Size) | urgent_target(Size) | hurry | new_guest
 
 shared port Events = Queue<Event> { handle }
 
@@ -47,10 +47,13 @@ fn own_pool(edit pool: Pool) -> (List<Lease>, List<Page>) {
     match event {
       :freed(lease) => _ = pool.free(lease) catch NotInUse { page } { refused.push(page) }
       :target(new) => _ = pool.set_target(new, handler)
+      :urgent_target(new) => _ = pool.set_target(new, handler, :urgent)
+      :hurry => _ = pool.hurry()
       :new_guest => if pool.acquire() is some(lease) { leases.push(lease) }
     }
 
     expect pool.counts().size == Host.lent.size
+    expect pool.urgent_waiting() == 0 or pool.counts().free == 0
   }
 
   while pool.retries_due() > 0 { _ = pool.retry() }
@@ -113,3 +116,25 @@ fn resend_frees() {
 }
 
 test "frees that are sent twice take no page from a new guest" { simulate(() => resend_frees()) }
+
+// Two of four guests each send their free twice, while the operator hurries one shrink and starts
+// an urgent one. The other two guests never stop.
+fn shrink_in_a_hurry() {
+  runs.keeping(() => {
+    var pool = Pool.new()
+    _ = pool.set_target(4, handler)
+    leases = List.filled_by(4, _ => pool.acquire() else panic("a page is free"))
+    _ = pool.set_target(3, handler)
+
+    frees = leases[..2].map(lease => Event.freed(lease))
+    (_, refused) = race(edit pool, frees + [Event.hurry, Event.urgent_target(2)] + frees)
+    expect refused.size == 2 and pool.counts() == Counts { size: 2, busy: 2 }
+    expect Host.lent == Set.of(leases[2..].map(lease => lease.page))
+    expect Host.release.calls.size == 2
+    _ = pool.close()
+  })
+}
+
+test "urgent and hurried shrinks end with the first guests to stop, in any order" {
+  simulate(() => shrink_in_a_hurry())
+}

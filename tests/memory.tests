@@ -1,5 +1,5 @@
 // A pool shrinks when the host is short of memory, so its handlers mustn't take up much of that.
-import hugepool { FakeHost, HandlerError, Host, Lease, Pool, Release }
+import hugepool { FakeHost, HandlerError, Host, Lease, Pool, Release, Urgency }
 import runs
 import sim
 import tasks
@@ -62,12 +62,12 @@ fn scripted(edit release: Release, notes: Str) {
 const max_pages = 20
 
 type PageCount = Int where 0 <= it <= max_pages
-type Step = set_target(PageCount) | acquire(PageCount) | free(PageCount) | retry
+type Step = set_target(PageCount, Urgency) | acquire(PageCount) | free(PageCount) | retry | hurry
 
 fn take_step(edit pool: Pool, edit lent: List<Lease>, step: Step, notes: Text) {
   match step {
-    :set_target(target) =>
-      _ = pool.set_target(target, (edit release) => { scripted(edit release, notes) })
+    :set_target(target, urgency) =>
+      _ = pool.set_target(target, (edit release) => { scripted(edit release, notes) }, urgency)
     :acquire(count) => for _ in 0..count {
       if pool.acquire() is some(lease) { lent.push(lease) }
     }
@@ -77,10 +77,11 @@ fn take_step(edit pool: Pool, edit lent: List<Lease>, step: Step, notes: Text) {
       }
     }
     :retry => _ = pool.retry()
+    :hurry => _ = pool.hurry()
   }
 }
 
-const all_busy: List<Step> = [:set_target(max_pages), :acquire(max_pages)]
+const all_busy: List<Step> = [:set_target(max_pages, :ordinary), :acquire(max_pages)]
 
 test "the pool copies a handler at most once, however many pages it's for" (steps: List<Step>) {
   notes = "x".repeat(notes_size)
@@ -90,7 +91,7 @@ test "the pool copies a handler at most once, however many pages it's for" (step
       copies = sim.bytes_allocated(() => take_step(edit pool, edit lent, step, notes)) / notes_size
 
       // One copy is the caller's own, which it makes by writing the closure.
-      expect copies <= if step is :set_target(_) { 2 } else { 0 }
+      expect copies <= if step is :set_target(_, _) { 2 } else { 0 }
     }
 
     expect sim.bytes_allocated(() => _ = pool.surplus_pages()) < notes_size
@@ -107,13 +108,16 @@ Repeating is Script {
 }
 
 const success = Outcome { commits: true, is_failure: false }
-const two_marks: List<Step> = [:set_target(2), :acquire(2), :set_target(0)]
+const two_marks: List<Step> = [:set_target(2, :ordinary), :acquire(2), :set_target(0, :ordinary)]
 
 // Between them, these end marks and handlers in each way that a pool can while it's open.
 const endings: List<List<Step>> = [
-  [:set_target(2)],
+  [:set_target(2, :ordinary)],
   [:free(2), :retry],
-  [:free(2), :set_target(2), :retry],
+  [:free(2), :set_target(2, :ordinary), :retry],
+  [:hurry, :set_target(2, :ordinary)],
+  [:hurry, :set_target(1, :ordinary), :free(2), :retry],
+  [:set_target(1, :ordinary), :free(1), :hurry, :free(1), :retry],
 ]
 
 test "a handler is dropped once none of its pages needs it"
