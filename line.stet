@@ -42,7 +42,7 @@ internal fn Line.last(self) -> Page? {
 internal fn Line.join(edit self, page: Page) {
   proved require not @has(page)
   claim every other: Page { @has(other) == ((old self).has(other) or other == page) }
-  claim @keeps_order_of(old self)
+  claim @extends(old self)
 
   @turns[page] = @end
   @pages[@end] = page
@@ -51,12 +51,13 @@ internal fn Line.join(edit self, page: Page) {
 
 internal fn Line.leave(edit self, page: Page) {
   claim every other: Page { @has(other) == ((old self).has(other) and other != page) }
-  claim @keeps_order_of(old self)
+  claim @is_part_of(old self)
+  claim if (old self).last() == page { @is_front_of(old self) }
 
   turn = @turns.swap_remove(page) else panic("the page is in the line")
   @pages.swap_remove(turn)
-  while @start < @end and not @pages.has(@start) { @start += 1 }
   while @start < @end and not @pages.has(@end - 1) { @end -= 1 }
+  while @start < @end and not @pages.has(@start) { @start += 1 }
 }
 
 internal spec fn Line.has(self, page: Page) -> Bool { @turns.has(page) }
@@ -72,9 +73,17 @@ internal spec fn Line.keeps_order_of(self, earlier: Line) -> Bool {
   }
 }
 
+// Pages have only joined since then.
+internal spec fn Line.extends(self, earlier: Line) -> Bool {
+  @keeps_order_of(earlier) and @end >= earlier.end and every page, _ in earlier.turns { @has(page) }
+}
+
+// Pages have only left since then, and the rest have kept their turns.
+internal spec fn Line.is_part_of(self, earlier: Line) -> Bool {
+  @end <= earlier.end and every page, turn in @turns { earlier.turns.get(page) == turn }
+}
+
 // The pages that have left since then were behind all of those that are still here.
 internal spec fn Line.is_front_of(self, earlier: Line) -> Bool {
-  every kept: Page, gone: Page {
-    if @has(kept) and earlier.has(gone) and not @has(gone) { earlier.is_ahead(kept, gone) }
-  }
+  every page, turn in earlier.turns { @has(page) or turn >= @end }
 }

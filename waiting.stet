@@ -26,6 +26,8 @@ internal fn Waiting.pages(self) -> List<Page> { @ordinary.keys() + @urgent.keys(
 
 internal fn Waiting.add(edit self, page: Page, take job: Job, urgency: Urgency) {
   proved require job.can_release(page) and not @has(page)
+  claim every other: Page { @has(other) == ((old self).has(other) or other == page) }
+  claim @line.extends(old @line)
 
   match urgency {
     :ordinary => add_job(edit @ordinary, page, job)
@@ -37,21 +39,17 @@ internal fn Waiting.add(edit self, page: Page, take job: Job, urgency: Urgency) 
 }
 
 internal fn Waiting.remove(edit self, page: Page) -> Job {
+  claim result.can_release(page) and (old self).handler_id(page) == result.handler_id
+  claim every other: Page { @has(other) == ((old self).has(other) and other != page) }
+  claim @size() == (old self).size() - 1 and @is_part_of(old self)
+  claim if (old @ordinary).has(page) { holds(old @ordinary, page, result) }
+  claim every id: HandlerId {
+    @jobs_with(id) == (old self).jobs_with(id) - if id == result.handler_id { 1 } else { 0 }
+  }
+
   if @ordinary.swap_remove(page) is some(job) { return job }
   @line.leave(page)
   @urgent.swap_remove(page) else panic("a page in the line has an urgent mark")
-}
-
-// Makes every ordinary mark urgent, behind those that already are.
-internal fn Waiting.make_urgent(edit self) {
-  claim @ordinary.is_empty() and @urgent.size == (old self).size()
-  claim @keeps_marks_of(old self)
-
-  while not @ordinary.is_empty() {
-    page = @last_ordinary()
-    job = @remove(page)
-    @add(page, job, :urgent)
-  }
 }
 
 internal fn Waiting.last_ordinary(self) -> Page { @ordinary.key_at(@ordinary.size - 1) }
@@ -84,14 +82,7 @@ internal spec fn Waiting.handler_id(self, page: Page) -> HandlerId? {
 internal spec fn Waiting.is_part_of(self, earlier: Waiting) -> Bool {
   (every page, job in @ordinary { holds(earlier.ordinary, page, job) })
     and (every page, job in @urgent { holds(earlier.urgent, page, job) })
-    and @line.keeps_order_of(earlier.line)
-}
-
-// The same pages have marks as then, with the same handlers, and the urgent ones keep their turns.
-spec fn Waiting.keeps_marks_of(self, earlier: Waiting) -> Bool {
-  (every page: Page { @handler_id(page) == earlier.handler_id(page) })
-    and (every id: HandlerId { @jobs_with(id) == earlier.jobs_with(id) })
-    and @line.keeps_order_of(earlier.line)
+    and @line.is_part_of(earlier.line)
 }
 
 // The number of these marks that have this handler.
