@@ -52,7 +52,7 @@ internal fn Line.join(edit self, page: Page) {
 internal fn Line.leave(edit self, page: Page) {
   claim every other: Page { @has(other) == ((old self).has(other) and other != page) }
   claim @is_part_of(old self)
-  claim if (old self).last() == page { @is_front_of(old self) }
+  claim if (old @turns).get(page) == old @end - 1 { @is_front_of(old self) }
 
   turn = @turns.swap_remove(page) else panic("the page is in the line")
   @pages.swap_remove(turn)
