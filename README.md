@@ -1,7 +1,7 @@
 # hugepool
 A Stet package for a pool of huge pages that an operator can shrink while guests are using it.
 
-Lowering the target gives free pages back to the host at once. Busy pages are marked as surplus, and each gets a handler of yours, which releases it when its guest frees it. A handler may log, wait, notify a balancer, and fail and be retried. Raising the target withdraws marks before it allocates any more pages.
+Lowering the target gives free pages back to the host at once. Busy pages are marked as surplus, and each gets a handler of yours, which releases it when its guest frees it. A handler may log, wait, notify a balancer, and fail and be retried. Raising the target withdraws marks before it allocates any more pages. When memory is needed right now, an urgent shrink takes the first pages to be freed, whichever they are.
 
 ## Using it
 Add it to your project with `stet add PATH local/hugepool`, where PATH is this folder.
@@ -62,10 +62,12 @@ demo/main.stet is a longer program, with a balancer and a withdrawn mark.
 |-|-|
 | `Pool.new()` | Makes an empty pool. |
 | `set_target(target, handler)` | Shrinks or grows the pool, and stores `handler` for each page that it marks. It returns how many pages were `released`, `marked`, `withdrawn` and `allocated`, and how many were `missing` because the host ran out. |
+| `set_target(target, handler, :urgent)` | Does the same, but the marks that it makes are urgent. |
+| `hurry()` | Makes every waiting ordinary mark urgent. Those marks move at once to any free pages, and their handlers run. It returns how many marks were `made_urgent`, how many pages were `released`, and the handlers' `failures`. |
 | `acquire()` | Gives a free page to a guest, and returns a `Lease` whose `page` says which. It returns none if no page is free. |
-| `free(lease)` | Takes the lease's page back, and runs its handler if it's surplus. It returns `:kept`, `:released`, or `:failed` if the handler did. It fails with `NotInUse` if the lease has already been freed. |
+| `free(lease)` | Takes the lease's page back, and runs its handler if it's surplus or an urgent mark moves to it. It returns `:kept`, `:released`, or `:failed` if the handler did. It fails with `NotInUse` if the lease has already been freed. |
 | `retry()` | Runs each failed handler once more, and returns those that failed again. You choose when to call it, and `retries_due()` says how many are waiting. |
-| `counts()`, `target()`, `surplus_pages()`, `total_reduction`, `total_released` | Say how the pool stands. |
+| `counts()`, `target()`, `surplus_pages()`, `urgent_waiting()`, `total_reduction`, `total_released` | Say how the pool stands. |
 | `close()` | Withdraws the remaining marks, and hands you a `Deed` for each of the pool's pages. A program that could drop a pool without closing it doesn't compile. |
 
 - **A lease is good until its first `free`,** even one whose handler fails. Any later one is refused and changes nothing, whoever has the page by then, so it's safe to resend a free. You can copy, compare and store a lease, and send it to another task, but you can't make or alter one.
@@ -76,25 +78,38 @@ demo/main.stet is a longer program, with a balancer and a withdrawn mark.
 - **Your host is given a `Deed`,** whose `page` says which page it gets. Only a pool can make one, or call `Host.release`. So a host that builds on another has to hold it in a field, and call its methods.
 - **Give back a closed pool's pages yourself,** by passing their deeds to the `release` method of the host that lent them, as the example does. Guests still have the `busy` pages, so keep each of those deeds until its guest is done, and remember that no pool is left to refuse an earlier guest's resent free. A page whose deed you drop is never given back.
 - **Keep the pool inside `runs.keeping` or `runs.scope`,** and provide `Host` and your handlers' ports outside it, from shared types.
-- **One task owns a pool.** `free` and `retry` wait for their handlers, so give a handler's waits a time limit. Other tasks can send the owner messages, as in tests/faults.tests.
+- **One task owns a pool.** `free`, `hurry` and `retry` wait for their handlers, so give a handler's waits a time limit. Other tasks can send the owner messages, as in tests/faults.tests.
 - **For your own tests,** `FakeHost.new(capacity)` provides `Host`.
 
 A call takes constant time, on average, for each page that it handles. The pool keeps nothing for a lease that has been freed. A shrink also keeps one copy of what its handler captures, until the last of its pages is done with it. If you give a large table to many shrinks, wrap it in `Frozen.of` so that they share it.
+
+## Ordinary or urgent?
+A mark is *waiting* while a guest still has its page.
+
+- **Choose an ordinary shrink when the memory can wait,** or new guests matter more. Its marks stay on their pages, so it ends only when those very pages are freed, which may take until nearly every guest has stopped. Other pages that are freed go to new guests.
+- **Choose an urgent shrink when the host needs memory now.** Each unmarked page that's freed takes a waiting urgent mark, with its handler, and the page that the mark left is busy again. So if it's the only one, a shrink by 4,096 pages needs just 4,096 to be freed, by any guests. A page with a mark of its own uses that one.
+- **Hurry when an ordinary shrink is dragging.** That takes the pages which have been freed in the meantime, and makes the rest of the shrink urgent. Later shrinks are still ordinary.
+
+**An urgent shrink leaves new guests without pages while any of its marks waits,** and so does a hurried one. `acquire` returns none until `urgent_waiting()` is 0 and a page then becomes free. To end that sooner, raise the target. While an urgent mark is waiting, a raise withdraws the waiting ordinary marks first, and then the urgent ones, beginning with the latest. Only then does it withdraw the marks of pages that were already freed.
+
+Urgent marks move in the order in which they became urgent. So a handler may be given a page that its shrink didn't mark, and should go by `release.page` and not by an earlier `surplus_pages()`. That's true of any shrink that may be hurried. Once a handler has run, its mark never moves, and it's retried for the same page.
 
 ## What's proved
 For a pool of any size, after every call:
 - Free, busy and surplus pages add up to the pool's size, and no page is in two of those states.
 - The pool's count of released pages, plus those that are still surplus, never exceeds the sum of the reductions that were asked for.
-- Each surplus page has one unused mark, which can only release that page, and keeps the handler that it was marked with. A handler whose page has been released has no mark, so it can't release again.
+- While an urgent mark is waiting, no page is free.
+- Each surplus page has one unused mark, which can only release the page that it's on. A mark of either kind keeps the handler that it was made with, even if it moves. A handler whose page has been released has no mark, so it can't release again.
 - A lease is good from the `acquire` that gave it until its first `free`, and no other call affects it. While it's good, its page is busy or marked, and no other good lease is for that page.
 - A handler is kept for just as long as it has a page that's surplus, or a retry that's due.
 
 For each call:
-- **`set_target`,** when it lowers the target, releases only free pages, and marks busy ones only for the rest of the reduction. When it raises the target, it withdraws marks, first those of pages that were already freed. It allocates only when no mark is left, and falls short only if the host has run out. It makes marks only in a shrink, and withdraws them only in a raise. The pages that leave the pool are the ones that the host got back, and the new ones came from the host. It takes no page from a guest, and runs no handler.
+- **`set_target`,** when it lowers the target, releases only free pages, and marks busy ones only for the rest of the reduction. Those marks have the urgency that was asked for, and earlier marks stay as they were. When it raises the target, it withdraws marks, first those of pages that were already freed. But if an urgent mark is waiting, it withdraws the waiting ordinary marks, then the urgent ones from the latest back, and only then those of freed pages. It allocates only when no mark is left, and falls short only if the host has run out. It makes marks only in a shrink, and withdraws them only in a raise. The pages that leave the pool are the ones that the host got back, and the new ones came from the host. It takes no page from a guest, and runs no handler.
 - **`acquire`** leases a free page if there is one, and never one that's surplus or that a guest has. The lease differs from every one that the pool gave before.
-- **`free`** fails just when the lease isn't good, and then names its page, runs no handler and changes nothing. Otherwise it ends that lease and no other, and takes back that page and no other. If the page has no mark, as after a withdrawal, it runs no handler and keeps the page. If it has one, it runs a handler once, and reports that handler's error, if any, with this page. The page leaves the pool and is counted just when the answer says that it was released.
+- **`free`** fails just when the lease isn't good, and then names its page, runs no handler and changes nothing. Otherwise it ends that lease and no other, and takes back that page and no other. It uses the page's own mark, or else the urgent one that has waited longest, whose page is then busy again. No other mark moves or changes its place in the order. If there's no such mark, as after a withdrawal, it runs no handler and keeps the page. If there is, it runs that mark's handler once for this page, and reports its error, if any. The page leaves the pool and is counted just when the answer says that it was released.
+- **`hurry`** makes every waiting ordinary mark urgent, behind those that already were, and says how many. It moves as many of them as there are free pages for, runs one handler for each, and returns the failures of those runs, which are then due for a retry. It counts a page as released unless its handler failed first. It only runs handlers on pages that were free, so those that had already failed stay due.
 - **`retry`** runs as many handlers as were due, and returns the failures of those runs. They name the pages of the handlers that are still due, and say which of those have been released. It leaves free pages and guests' pages alone.
-- **`free` and `retry`** count one released page for each mark that's used up, and never make or withdraw a mark. So a page that they count has been committed.
+- **`free`, `hurry` and `retry`** count one released page for each mark that's used up, and never make or withdraw a mark, or change the target. So a page that they count has been committed. Moving a mark takes no page from a guest, and only a waiting mark can move.
 - **`commit`** gives its page to the host if that release hasn't been committed yet, and otherwise releases nothing.
 - **`surplus_pages`** lists each surplus page once, and no other.
 - **`close`** hands over one deed for each of the pool's pages, as busy if a guest has it and otherwise as free, and lists the page of each handler that failed after its release. It runs no handler, and doesn't call the host.
@@ -105,19 +120,19 @@ The compiler also checks that no mark is copied or dropped, so each ends as one 
 - They don't see inside your handlers or your host. They take it that the pool and its handlers are given the same `Host`. Nothing checks that, and a second `Host` is given pages that it never lent. Nor does a deed say which host lent its page.
 - "Runs a handler" is proved as far as `Job.call_handler`. That its two lines call the stored handler, and pass on its error, is only tested.
 - They're about one pool, and can't tell its lease from an equal one that another pool gave.
-- The host's calls aren't counted across a handler. The link between the count and the host is the mark, which ends either in `Mark.commit` or in `Mark.withdraw`. Only marks.stet could add a third way, and no claim would notice if it did, so review any code there that takes a `Mark` apart.
+- The host's calls aren't counted across a handler. The link between the count and the host is the mark, which ends either in `Mark.commit` or in `Mark.withdraw`. Only marks.stet could add a third way, and no claim would notice if it did, so review any code there that takes a `Mark` apart or changes its page.
 - They say nothing about the pool after a panic. One in a handler loses the pool along with its marks, so run any part of a handler that might panic in `tasks.isolated`, and fail if it does.
 
 ## What's checked at run time
 The pool panics if either of these is false:
-- After each run of a handler, its release is still for the same page, and is still committed if it was before. `Release` gives a handler no way to break that, but the proofs about marks, `free` and `retry` depend on this check.
+- After each run of a handler, its release is still for the same page, and is still committed if it was before. `Release` gives a handler no way to break that, but the proofs about marks, `free`, `hurry` and `retry` depend on this check.
 - The host never allocates a page that the pool already has.
 
 ## What's only tested
 - Over a whole series of calls, the host gets back just the pages that the pool counts as released, once each.
-- The handler that `free` runs is the one that's stored for that page, and `retry` runs each failed handler once, rather than one twice and another not at all.
+- `hurry` runs the handler of each mark that it moves once, and `retry` runs each failed handler once, rather than one twice and another not at all.
 - A handler that failed after its release is the same one when it's retried.
 
-Those are tested against a plain model, with 5 pages and with 250 (tests/model.tests). The first is also tested by simulating guests and an operator that race while a balancer fails (tests/faults.tests). The model also repeats every earlier free after each step, and one simulation resends frees.
+Those are tested against a plain model, with 5 pages and with 250 (tests/model.tests). The first is also tested by simulating guests and an operator that race while a balancer fails (tests/faults.tests). The model also repeats every earlier free after each step, and two simulations resend frees. tests/urgent.tests has examples of urgent shrinks and hurrying.
 
-tests/memory.tests checks that no call copies a handler for each page, and that freed leases take no memory. test/full_size.stet takes a million pages through a shrink, which is the only check of the time that calls take. test/misuse.sh checks that a program which drops a pool, or copies, forges or redirects a release, or makes or alters a lease or a deed, or gives the host a page by its number, doesn't compile. `stet test --scripts` runs both.
+tests/memory.tests checks that no call copies a handler for each page, and that freed leases take no memory. test/full_size.stet takes a million pages through a shrink, and test/urgent_full_size.stet through urgent and hurried ones. Those are the only checks of the time that calls take. test/misuse.sh checks that a program which drops a pool, or copies, forges or redirects a release, or makes or alters a lease or a deed, or gives the host a page by its number, doesn't compile. `stet test --scripts` runs all three.
