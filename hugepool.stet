@@ -357,14 +357,15 @@ pub fn Pool.free(edit self, lease: Lease) -> Freed fails NotInUse uses Host, tas
 
   if not @leases.accepts(lease) { fail NotInUse { page: lease.page } }
   @leases.end(lease)
-  if @marked.has(lease.page) {
-    add_job(edit @stalled, lease.page, @marked.remove(lease.page))
-  } else if @marked.line.first() is some(from) {
-    @move_mark(from, lease.page)
-  } else {
-    @busy_pages.swap_remove(lease.page)
+  if @urgent_waiting() == 0 and @busy_pages.swap_remove(lease.page) {
     @free_pages.add(lease.page)
     return :kept
+  }
+
+  if @marked.has(lease.page) {
+    add_job(edit @stalled, lease.page, @marked.remove(lease.page))
+  } else {
+    @move_mark(@marked.line.first() else panic("an urgent mark is waiting"), lease.page)
   }
 
   if @run_stalled(lease.page) is some(failed) { :failed(failed) } else { :released }
