@@ -1,7 +1,7 @@
 # Notes
 
 ## Open questions
-None.
+- **What should become of a page that's given up while an urgent mark is waiting?** The ticket for giving up says that it becomes free, but rule 10 allows no free page then. Rule 10 is kept. The page's handler is dropped, its mark is withdrawn and the target goes up, as the ticket says. But then the urgent mark that has waited longest moves to the page, and its handler runs in that call, as if a guest had freed the page. If that's the same broken handler, the page is due for a retry again, under the new mark. The other way to keep the rule is to ignore such a page until no urgent mark waits, which would leave its handler due.
 
 ## What must always hold
 1. The pages released never add up to more than the reduction that was asked for.
@@ -15,6 +15,8 @@ None.
 9. The host gets a page back at most once for each time that it lent it, whatever a handler does with what it's given.
 10. While an urgent mark is waiting, the pool has no free page.
 11. Moving a mark never makes or loses one, changes its handler or the target, or takes a page from a guest.
+12. A handler that was given up never runs again for that release, and every other failed handler stays due.
+13. Giving up never takes a page from a guest, or ends a lease.
 
 A mark is *waiting* while a guest still has its page. Rules 1 to 9 hold for ordinary and urgent marks alike.
 
@@ -22,13 +24,16 @@ A mark is *waiting* while a guest still has its page. Rules 1 to 9 hold for ordi
 - The target is the number of free and busy pages. If the host runs out during a raise, the target stays at what the pool got, so a later call with a larger number is a raise.
 - The pool chooses which busy pages to mark, and promises no order.
 - An ordinary mark stays on its page, even if an unmarked page is freed sooner. Unless an urgent mark takes it, that page stays in the pool as a free one.
-- A waiting urgent mark moves, with its handler, to the next unmarked page that's freed, and the page that it left is busy again. A freed page that has a mark of its own uses that one. A mark whose handler has run never moves.
+- A waiting urgent mark moves, with its handler, to the next unmarked page that's freed or given up, and the page that it left is busy again. A freed page that has a mark of its own uses that one. A mark whose handler has run never moves.
 - Marks move in the order in which they became urgent. Among those that did so in one call, the pool chooses.
 - An urgent shrink makes only its own marks urgent. Hurrying makes every waiting ordinary mark urgent, and moves those marks at once to any free pages. It runs no handler that had already failed, and doesn't make later shrinks urgent.
 - A hurry counts a page as released if the host got it, even if its handler then failed. It doesn't count one whose handler failed first.
 - While an urgent mark is waiting, a raise withdraws only waiting marks: first the ordinary ones, and then the urgent ones, beginning with those that became urgent last.
 - Once no urgent mark is waiting, even partway through a call, a raise first withdraws the marks of pages that were freed but whose handlers failed before releasing them. Those pages become free, and their handlers are neither retried nor told.
 - A release can't be withdrawn. A handler that failed after its release is still retried after a raise.
+- Giving up on a page drops every handler that's due for a retry for it, and neither runs nor tells them. If one had released the page, the release stands, and closing doesn't list it. If one hadn't, its mark is withdrawn, the page becomes free unless an urgent mark takes it, and the target goes up by one. The total reduction stays as it was.
+- Giving up ignores a page with no retry due, and one that's named a second time. It leaves a mark whose handler hasn't run yet, and a handler that first fails during that call.
+- If a call gives up more pages than there are urgent marks waiting, those marks take the ones that were named first.
 - Free pages that go back at once have no handler.
 - Closing a pool withdraws its marks, releases nothing, and hands the pages to the caller. It drops the handlers that are waiting for a retry, and lists the pages that those had already released.
 - A panic in a handler is a bug in the user's program, and ends the pool. Its marks are lost, without being released or withdrawn.
