@@ -129,6 +129,11 @@ pub data Hurried {
   failures: List<Failed> = [],
 }
 
+// What giving up did.
+pub data GivenUp {
+  dropped: Size = 0,  // Handlers that were due for a retry.
+}
+
 // A handler that failed, and is waiting for `Pool.retry`. If it hadn't released its page, that's
 // still surplus.
 pub data Failed { page: Page, is_released: Bool, error: HandlerError }
@@ -484,6 +489,13 @@ pub fn Pool.retry(edit self) -> List<Failed> uses Host, tasks {
   failures
 }
 
+// Drops the handlers that failed after releasing one of these pages, without running them.
+pub fn Pool.give_up(edit self, pages: [Page]) -> GivenUp {
+  due_earlier = @retries_due()
+  @drop_unfinished(Set.of(pages))
+  GivenUp { dropped: due_earlier - @retries_due() }
+}
+
 // Ends the pool. It withdraws the outstanding marks, drops the handlers that are waiting for a
 // retry, and releases nothing.
 pub fn Pool.close(take self) -> Closed {
@@ -615,6 +627,13 @@ fn Pool.withdraw_mark(edit self) {
     job = @stalled.swap_remove(page) else panic("the key came from this map")
     job.withdraw(edit @handlers)
     @free_pages.add(page)
+  }
+}
+
+// Drops the handlers that failed after releasing one of these pages.
+fn Pool.drop_unfinished(edit self, pages: Set<Page>) {
+  for job in take @unfinished.take() {
+    if pages.has(job.page()) { job.finish(edit @handlers) } else { @unfinished.push(job) }
   }
 }
 
