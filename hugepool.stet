@@ -21,11 +21,11 @@ claim never uses Deed.new except [Pool.release_free_page, Release.commit, Pool.c
 // `free`, `hurry` and `retry` neither make marks nor withdraw them. So when they count a page as
 // released, and it stops being surplus, its mark has been used to give it to the host.
 claim never uses Job.new except [Pool.set_target]
-claim never uses Job.withdraw except [Pool.set_target, Pool.close]
+claim never uses Job.withdraw except [Pool.set_target, Pool.give_up, Pool.close]
 
-// Only `free` and `hurry` move marks, and only those that are waiting.
+// Only `free`, `hurry` and `give_up` move marks, and only those that are waiting.
 claim never uses Job.moved_to except [Pool.move_mark]
-claim never uses Pool.move_mark except [Pool.free, Pool.hurry]
+claim never uses Pool.move_mark except [Pool.free, Pool.hurry, Pool.give_up]
 
 // Whatever number the host knows a page by, such as its address or its frame number.
 pub type Page = distinct Int
@@ -131,7 +131,12 @@ pub data Hurried {
 
 // What giving up did.
 pub data GivenUp {
-  dropped: Size = 0,  // Handlers that were due for a retry.
+  dropped: Size = 0,    // Handlers that were due for a retry.
+  withdrawn: Size = 0,  // The marks of those that hadn't released their pages.
+
+  // These come from the urgent marks that moved to those pages, if any were waiting.
+  released: Size = 0,
+  failures: List<Failed> = [],
 }
 
 // A handler that failed, and is waiting for `Pool.retry`. If it hadn't released its page, that's
@@ -489,11 +494,28 @@ pub fn Pool.retry(edit self) -> List<Failed> uses Host, tasks {
   failures
 }
 
-// Drops the handlers that failed after releasing one of these pages, without running them.
-pub fn Pool.give_up(edit self, pages: [Page]) -> GivenUp {
-  due_earlier = @retries_due()
-  @drop_unfinished(Set.of(pages))
-  GivenUp { dropped: due_earlier - @retries_due() }
+// Drops every handler that's due for a retry for one of these pages, without running it. If one
+// hadn't released its page, its mark is withdrawn, which raises the target by one and makes the
+// page free. But no page lies free while an urgent mark is waiting, so that mark then moves to the
+// page and has its handler run, as in `free`.
+pub fn Pool.give_up(edit self, pages: [Page]) -> GivenUp uses Host, tasks {
+  named = Set.of(pages)
+  unfinished_earlier = @unfinished.size
+  released_earlier = @total_released
+
+  // What to drop is settled before any handler runs, so that one which fails in this call stays
+  // due.
+  @drop_unfinished(named)
+  stalled = named.keys().filter(page => @stalled.has(page))
+  dropped = unfinished_earlier - @unfinished.size + stalled.size
+
+  var failures = List<Failed>()
+  for page in stalled {
+    if @give_up_stalled(page) is some(failed) { failures.push(failed) }
+  }
+
+  released = @total_released - released_earlier
+  GivenUp { dropped, withdrawn: stalled.size, released, failures }
 }
 
 // Ends the pool. It withdraws the outstanding marks, drops the handlers that are waiting for a
@@ -635,6 +657,22 @@ fn Pool.drop_unfinished(edit self, pages: Set<Page>) {
   for job in take @unfinished.take() {
     if pages.has(job.page()) { job.finish(edit @handlers) } else { @unfinished.push(job) }
   }
+}
+
+// Withdraws a stalled page's mark. If an urgent one then takes the page, this runs its handler and
+// returns any failure.
+fn Pool.give_up_stalled(edit self, page: Page) -> Failed? {
+  job = @stalled.swap_remove(page) else panic("the page is stalled")
+  job.withdraw(edit @handlers)
+  if @urgent_waiting() == 0 {
+    @free_pages.add(page)
+    return none
+  }
+
+  // The page can't be free even for a moment, so it counts as busy until the mark has moved.
+  @busy_pages.add(page)
+  @move_mark(@marked.line.first() else panic("an urgent mark is waiting"), page)
+  @run_stalled(page)
 }
 
 // Moves that many ordinary marks to free pages, runs their handlers and returns the failures.
