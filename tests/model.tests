@@ -1,8 +1,8 @@
 // Compares the pool with a plain list of pages. The spec doesn't say which pages a pool picks, so
 // the model follows the pool's choice, once it has checked that the choice was allowed.
 import hugepool {
-  Counts, Failed, FakeHost, Freed, HandlerError, Host, Lease, NotInUse, Page, Pool, Release, Resize,
-  Urgency,
+  Counts, Failed, FakeHost, Freed, GivenUp, HandlerError, Host, Lease, NotInUse, Page, Pool,
+  Release, Resize, Urgency,
 }
 import runs
 
@@ -12,6 +12,10 @@ const large_group = 50
 
 type Target = Int where 0 <= it <= host_groups + 1
 type Choice = Int where 0 <= it < host_groups
+
+// The host never lends the last group's pages.
+type Group = Int where 0 <= it <= host_groups
+type Groups = List<Group> where it.size <= host_groups + 1
 
 // What a handler does in one run.
 table Behavior        | commits: Size | is_failure: Bool {
@@ -32,6 +36,7 @@ type Step =
   | free(Choice, Behavior)
   | retry(Behaviors)
   | hurry(Behaviors)
+  | give_up(Groups, Behaviors)
 
 // A handler is known by its page, and by the number of the step that stored it.
 data Stored { page: Page, step: Int }
@@ -239,6 +244,48 @@ fn Model.retry(edit self, edit pool: Pool, behaviors: Behaviors) {
   for run in ran { @note_run(run) }
 }
 
+fn Model.give_up(edit self, edit pool: Pool, pages: [Page], behaviors: Behaviors) {
+  due_earlier = @stalled.size + @unfinished.size
+  var withdrawn = List<Page>()
+  for page in pages {
+    @unfinished.retain(handler => handler.page != page)
+    if @stalled.find_where(handler => handler.page == page) is some(at) {
+      withdrawn.push(@stalled.remove(at).page)
+    }
+  }
+
+  dropped = due_earlier - @stalled.size - @unfinished.size
+  Handlers.set_behaviors(behaviors)
+  given_up = pool.give_up(pages)
+  ran = Handlers.take_runs()
+
+  // Waiting urgent marks take the first of those pages, and the rest become free.
+  since = copy @urgent_since
+  taken = min(withdrawn.size, since.size)
+  expect ran.map(run => run.handler.page) == withdrawn[..taken]
+  @free.extend(withdrawn[taken..])
+
+  // The marks that became urgent first are the ones that move, in that order.
+  moved = @unmark(pool)
+  expect ran.map(run => run.handler.step).sorted() == moved.map(handler => handler.step).sorted()
+  since_by_step = Map.of(moved, handler => (handler.step, since[handler.page]))
+  expect ran.map(run => since_by_step[run.handler.step]) == since.values().sorted()[..taken]
+
+  released_earlier = @released
+  for run in ran {
+    expect not run.was_committed
+    @note_run(run)
+  }
+
+  released = @released - released_earlier
+  failures = ran.filter_map(run => run.failure())
+  expect given_up == GivenUp { dropped, withdrawn: withdrawn.size, released, failures }
+}
+
+fn Model.pages_in(self, group: Group) -> List<Page> {
+  List.filled_by(@group_size, index => Page(group * @group_size + index + 1))
+}
+
 fn Model.take_step(edit self, edit pool: Pool, number: Int, step: Step) {
   match step {
     :set_target(groups) => @set_target(edit pool, groups, :ordinary, number)
@@ -252,11 +299,13 @@ fn Model.take_step(edit self, edit pool: Pool, number: Int, step: Step) {
         expect @free.is_empty()
       }
     }
-    :free(choice, behavior) => for number_in_group in 1..=@group_size {
-      @free_page(edit pool, Page(choice * @group_size + number_in_group), behavior)
+    :free(choice, behavior) => for page in @pages_in(choice) {
+      @free_page(edit pool, page, behavior)
     }
     :retry(behaviors) => @retry(edit pool, behaviors)
     :hurry(behaviors) => @hurry(edit pool, behaviors, number)
+    :give_up(groups, behaviors) =>
+      @give_up(edit pool, groups.flat_map(group => @pages_in(group)), behaviors)
   }
 }
 
@@ -337,6 +386,37 @@ test "a pool in the middle of several shrinks agrees with the model" (steps: Lis
 test "a large pool in the middle of several shrinks agrees with the model" (steps: FewSteps)
     with Host = FakeHost.new(host_groups * large_group) {
   follow_mixed_shrinks(steps, large_group)
+}
+
+// Two groups are stalled, and the first also has handlers from when it was last lent. The marks of
+// two urgent shrinks are waiting, and so is an ordinary one.
+const failures_and_urgent_marks: List<Step> = [
+  :set_target(2),
+  :acquire(1),
+  :set_target(0),
+  :free(0, :fail_after_commit),
+  :set_target(5),
+  :acquire(4),
+  :set_urgently(3),
+  :free(0, :fail_without_commit),
+  :free(1, :fail_without_commit),
+  :set_target(2),
+  :set_urgently(1),
+  :set_urgently(0),
+]
+
+test "giving up while urgent marks wait agrees with the model" (
+  groups: Groups,
+  behaviors: Behaviors,
+  steps: FewSteps,
+) {
+  follow(failures_and_urgent_marks + [Step.give_up(groups, behaviors)] + steps)
+}
+
+test "giving up on every page of a large pool agrees with the model"
+    with Host = FakeHost.new(host_groups * large_group) {
+  every_page = Step.give_up([0, 1, 2, 3, 4, 5], [each(Behavior.all), :fail_without_commit, :commit])
+  follow(failures_and_urgent_marks + [every_page, every_page, :retry([:commit; 3])], large_group)
 }
 
 test "each kind of handler works on every page of a large pool"
