@@ -22,7 +22,13 @@ FakeBalancer is Balancer {
 
 with Host = FakeHost.new(4), Balancer = FakeBalancer {}, Events = Queue<Event>.new(8)
 
-type Event = freed(Lease) | target(Size) | urgent_target(Size) | hurry | new_guest
+type Event =
+  | freed(Lease)
+  | target(Size)
+  | urgent_target(Size)
+  | hurry
+  | give_up(List<Page>)
+  | new_guest
 
 shared port Events = Queue<Event> { handle }
 
@@ -49,6 +55,7 @@ fn own_pool(edit pool: Pool) -> (List<Lease>, List<Page>) {
       :target(new) => _ = pool.set_target(new, handler)
       :urgent_target(new) => _ = pool.set_target(new, handler, :urgent)
       :hurry => _ = pool.hurry()
+      :give_up(pages) => _ = pool.give_up(pages)
       :new_guest => if pool.acquire() is some(lease) { leases.push(lease) }
     }
 
@@ -137,4 +144,33 @@ fn shrink_in_a_hurry() {
 
 test "urgent and hurried shrinks end with the first guests to stop, in any order" {
   simulate(() => shrink_in_a_hurry())
+}
+
+// Three of four guests stop during an urgent shrink, while the operator keeps giving up on every
+// page and new guests ask for them.
+fn give_up_during_a_shrink() {
+  runs.keeping(() => {
+    var pool = Pool.new()
+    _ = pool.set_target(4, handler)
+    leases = List.filled_by(4, _ => pool.acquire() else panic("a page is free"))
+    _ = pool.set_target(1, handler, :urgent)
+
+    others: List<Event> = [:give_up(leases.map(lease => lease.page)), :new_guest]
+    all = leases[..3].flat_map(lease => [Event.freed(lease)] + others)
+    (new_leases, refused) = race(edit pool, all)
+    expect refused.is_empty() and pool.counts().surplus == 0
+
+    // Each of the three marks was either released, or withdrawn for one more page of target.
+    expect Host.release.calls.size + (pool.target() - 1) == 3
+    expect pool.counts().busy == 1 + new_leases.size
+    for lease in new_leases + [leases[3]] {
+      expect Host.lent.has(lease.page) and pool.free(lease) == :kept
+    }
+
+    _ = pool.close()
+  })
+}
+
+test "giving up while guests come and go takes no page from them" {
+  simulate(() => give_up_during_a_shrink())
 }

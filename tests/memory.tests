@@ -1,5 +1,5 @@
 // A pool shrinks when the host is short of memory, so its handlers mustn't take up much of that.
-import hugepool { FakeHost, HandlerError, Host, Lease, Pool, Release, Urgency }
+import hugepool { FakeHost, HandlerError, Host, Lease, Page, Pool, Release, Urgency }
 import runs
 import sim
 import tasks
@@ -62,7 +62,14 @@ fn scripted(edit release: Release, notes: Str) {
 const max_pages = 20
 
 type PageCount = Int where 0 <= it <= max_pages
-type Step = set_target(PageCount, Urgency) | acquire(PageCount) | free(PageCount) | retry | hurry
+
+type Step =
+  | set_target(PageCount, Urgency)
+  | acquire(PageCount)
+  | free(PageCount)
+  | retry
+  | hurry
+  | give_up
 
 fn take_step(edit pool: Pool, edit lent: List<Lease>, step: Step, notes: Text) {
   match step {
@@ -78,6 +85,7 @@ fn take_step(edit pool: Pool, edit lent: List<Lease>, step: Step, notes: Text) {
     }
     :retry => _ = pool.retry()
     :hurry => _ = pool.hurry()
+    :give_up => _ = pool.give_up(List.filled_by(max_pages, index => Page(index + 1)))
   }
 }
 
@@ -118,6 +126,8 @@ const endings: List<List<Step>> = [
   [:hurry, :set_target(2, :ordinary)],
   [:hurry, :set_target(1, :ordinary), :free(2), :retry],
   [:set_target(1, :ordinary), :free(1), :hurry, :free(1), :retry],
+  [:free(2), :give_up],
+  [:hurry, :free(1), :give_up, :give_up, :free(1), :give_up],
 ]
 
 test "a handler is dropped once none of its pages needs it"
