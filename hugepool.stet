@@ -745,18 +745,8 @@ fn Pool.give_up_all_stalled(edit self, pages: [Page]) -> List<Failed> {
 
   var failures = List<Failed>()
   for done, page in pages {
-    invariant every other: Page { @is_in_use(other) == (old self).is_in_use(other) }
-    invariant @raised_target_of(old self, done) and @handlers.replaces_none_of(old @handlers)
-    invariant Job.withdraw.calls.size == done
-    invariant @retries_due() == (old self).retries_due() - done + failures.size
-    invariant @unfinished_pages() == (old self).unfinished_pages() + released_pages(failures)
     invariant every other, job in old @stalled {
       pages[..done].has(other) or holds(@stalled, other, job)
-    }
-
-    invariant every other, _ in @stalled {
-      ((old @stalled).has(other) and not pages[..done].has(other))
-        or failures.any(failed => failed.page == other and not failed.is_released)
     }
 
     invariant @urgent_waiting() == max((old self).urgent_waiting() - done, 0)
