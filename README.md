@@ -1,7 +1,7 @@
 # hugepool
 A Stet package for a pool of huge pages that an operator can shrink while guests are using it.
 
-Lowering the target gives free pages back to the host at once. Busy pages are marked as surplus, and each gets a handler of yours, which releases it when its guest frees it. A handler may log, wait, notify a balancer, and fail and be retried. Raising the target withdraws marks before it allocates any more pages. When memory is needed right now, an urgent shrink takes the first pages to be freed, whichever they are.
+Lowering the target gives free pages back to the host at once. Busy pages are marked as surplus, and each gets a handler of yours, which releases it when its guest frees it. A handler may log, wait, notify a balancer, and fail and be retried, or be given up. Raising the target withdraws marks before it allocates any more pages. When memory is needed right now, an urgent shrink takes the first pages to be freed, whichever they are.
 
 ## Using it
 Add it to your project with `stet add PATH local/hugepool`, where PATH is this folder.
@@ -67,6 +67,7 @@ demo/main.stet is a longer program, with a balancer and a withdrawn mark.
 | `acquire()` | Gives a free page to a guest, and returns a `Lease` whose `page` says which. It returns none if no page is free. |
 | `free(lease)` | Takes the lease's page back, and runs its handler if it's surplus or an urgent mark moves to it. It returns `:kept`, `:released`, or `:failed` if the handler did. It fails with `NotInUse` if the lease has already been freed. |
 | `retry()` | Runs each failed handler once more, and returns those that failed again. You choose when to call it, and `retries_due()` says how many are waiting. |
+| `give_up(pages)` | Drops every handler that's due for a retry for one of those pages. It returns how many handlers were `dropped`, and how many marks were `withdrawn`. If urgent marks took those pages, it also returns how many were `released`, and their handlers' `failures`. |
 | `counts()`, `target()`, `surplus_pages()`, `urgent_waiting()`, `total_reduction`, `total_released` | Say how the pool stands. |
 | `close()` | Withdraws the remaining marks, and hands you a `Deed` for each of the pool's pages. A program that could drop a pool without closing it doesn't compile. |
 
@@ -74,25 +75,41 @@ demo/main.stet is a longer program, with a balancer and a withdrawn mark.
 - **Give a lease only to the pool that it came from.** Each pool numbers its leases from the start, so another pool can't always tell. If it has a guest on the same page, it may take that guest's page. So when you replace a pool, discard the frees that are still on their way to the old one.
 - **Release a page with `release.commit()`,** which is a handler's only way to do so. The page stays surplus until then. If a handler succeeds without committing, the pool commits for it.
 - **A retry runs the whole handler again.** Only the commit is sure to happen once, so the rest should be safe to repeat. If `release.is_committed()` is true, leave the page's memory alone, since the host or another guest may have it by now.
-- **Wipe a page before you call `free`,** and not in a handler. A page that's free when the pool shrinks goes back with no handler, and a raise can give a guest a page whose handler failed.
+- **Wipe a page before you call `free`,** and not in a handler. A page that's free when the pool shrinks goes back with no handler, and a raise or `give_up` can give a guest a page whose handler failed.
 - **Your host is given a `Deed`,** whose `page` says which page it gets. Only a pool can make one, or call `Host.release`. So a host that builds on another has to hold it in a field, and call its methods.
 - **Give back a closed pool's pages yourself,** by passing their deeds to the `release` method of the host that lent them, as the example does. Guests still have the `busy` pages, so keep each of those deeds until its guest is done, and remember that no pool is left to refuse an earlier guest's resent free. A page whose deed you drop is never given back.
 - **Keep the pool inside `runs.keeping` or `runs.scope`,** and provide `Host` and your handlers' ports outside it, from shared types.
-- **One task owns a pool.** `free`, `hurry` and `retry` wait for their handlers, so give a handler's waits a time limit. Other tasks can send the owner messages, as in tests/faults.tests.
+- **One task owns a pool.** `free`, `hurry`, `retry` and `give_up` wait for their handlers, so give a handler's waits a time limit. Other tasks can send the owner messages, as in tests/faults.tests.
 - **For your own tests,** `FakeHost.new(capacity)` provides `Host`.
 
-A call takes constant time, on average, for each page that it handles. The pool keeps nothing for a lease that has been freed. A shrink also keeps one copy of what its handler captures, until the last of its pages is done with it. If you give a large table to many shrinks, wrap it in `Frozen.of` so that they share it.
+A call takes constant time, on average, for each page that it handles. `give_up` also looks at every handler that failed after its release, so name many pages in one call. The pool keeps nothing for a lease that has been freed. A shrink also keeps one copy of what its handler captures, until the last of its pages is done with it. If you give a large table to many shrinks, wrap it in `Frozen.of` so that they share it.
 
 ## Ordinary or urgent?
 A mark is *waiting* while a guest still has its page.
 
 - **Choose an ordinary shrink when the memory can wait,** or new guests matter more. Its marks stay on their pages, so it ends only when those very pages are freed, which may take until nearly every guest has stopped. Other pages that are freed go to new guests.
-- **Choose an urgent shrink when the host needs memory now.** Each unmarked page that's freed takes a waiting urgent mark, with its handler, and the page that the mark left is busy again. So if it's the only one, a shrink by 4,096 pages needs just 4,096 to be freed, by any guests. A page with a mark of its own uses that one.
+- **Choose an urgent shrink when the host needs memory now.** Each unmarked page that's freed or given up takes a waiting urgent mark, with its handler, and the page that the mark left is busy again. So if it's the only one, a shrink by 4,096 pages needs just 4,096 to be freed, by any guests. A page with a mark of its own uses that one.
 - **Hurry when an ordinary shrink is dragging.** That takes the pages which have been freed in the meantime, and makes the rest of the shrink urgent. Later shrinks are still ordinary.
 
 **An urgent shrink leaves new guests without pages while any of its marks waits,** and so does a hurried one. `acquire` returns none until `urgent_waiting()` is 0 and a page then becomes free. To end that sooner, raise the target. While an urgent mark is waiting, a raise withdraws the waiting ordinary marks first, and then the urgent ones, beginning with the latest. Only then does it withdraw the marks of pages that were already freed.
 
 Urgent marks move in the order in which they became urgent. So a handler may be given a page that its shrink didn't mark, and should go by `release.page` and not by an earlier `surplus_pages()`. That's true of any shrink that may be hurried. Once a handler has run, its mark never moves, and it's retried for the same page.
+
+## Giving up on a handler
+Some handlers never succeed, such as one that reports to a balancer which has been shut down. To give up on those that a retry names:
+
+```stet
+failures = pool.retry()
+given_up = pool.give_up(failures.map(failed => failed.page))
+```
+
+Every handler that's due for one of those pages is dropped, and is neither run nor told. A page can have several, if the host has lent it again.
+
+- **If the handler had released its page,** the release stands, and `close` no longer lists it as unfinished.
+- **If it hadn't,** its mark is withdrawn. The page becomes free and the target goes up by one, while `total_reduction` stays as it was. To give the host that memory after all, lower the target again.
+- **A page with no retry due is ignored,** and so is one that's named a second time. A mark whose handler hasn't run yet isn't given up.
+
+**While an urgent mark is waiting, a page that's given up doesn't become free.** Its own mark is still withdrawn, and the target still goes up. But the urgent mark that has waited longest then moves to it and has its handler run, as if a guest had freed the page. If that handler fails, it's in the answer's `failures` and is due for a retry. It may be the same broken one, since a shrink's marks share a handler, and you can then give up on the page again.
 
 ## What's proved
 For a pool of any size, after every call:
@@ -109,6 +126,7 @@ For each call:
 - **`free`** fails just when the lease isn't good, and then names its page, runs no handler and changes nothing. Otherwise it ends that lease and no other, and takes back that page and no other. It uses the page's own mark, or else the urgent one that has waited longest, whose page is then busy again. No other mark moves or changes its place in the order. If there's no such mark, as after a withdrawal, it runs no handler and keeps the page. If there is, it runs that mark's handler once for this page, and reports its error, if any. The page leaves the pool and is counted just when the answer says that it was released.
 - **`hurry`** makes every waiting ordinary mark urgent, behind those that already were, and says how many. It moves as many of them as there are free pages for, runs one handler for each, and returns the failures of those runs, which are then due for a retry. It counts a page as released unless its handler failed first. It only runs handlers on pages that were free, so those that had already failed stay due.
 - **`retry`** runs as many handlers as were due, and returns the failures of those runs. They name the pages of the handlers that are still due, and say which of those have been released. It leaves free pages and guests' pages alone.
+- **`give_up`** drops each handler that was due for a named page, withdraws the marks of those that hadn't released theirs, and says how many of each. The other pages' failed handlers stay due. The target goes up by one for each withdrawal, the total reduction stays, and no guest loses a page. Each page whose mark is withdrawn takes the urgent mark that has waited longest, or becomes free if none is waiting. It runs one handler for each mark that moves, and no other. It returns the failures of those runs, which are then due for a retry, and counts each of their pages as released unless its handler failed first.
 - **`free`, `hurry` and `retry`** count one released page for each mark that's used up, and never make or withdraw a mark, or change the target. So a page that they count has been committed. Moving a mark takes no page from a guest, and only a waiting mark can move.
 - **`commit`** gives its page to the host if that release hasn't been committed yet, and otherwise releases nothing.
 - **`surplus_pages`** lists each surplus page once, and no other.
@@ -125,14 +143,15 @@ The compiler also checks that no mark is copied or dropped, so each ends as one 
 
 ## What's checked at run time
 The pool panics if either of these is false:
-- After each run of a handler, its release is still for the same page, and is still committed if it was before. `Release` gives a handler no way to break that, but the proofs about marks, `free`, `hurry` and `retry` depend on this check.
+- After each run of a handler, its release is still for the same page, and is still committed if it was before. `Release` gives a handler no way to break that, but the proofs about marks, `free`, `hurry`, `retry` and `give_up` depend on this check.
 - The host never allocates a page that the pool already has.
 
 ## What's only tested
 - Over a whole series of calls, the host gets back just the pages that the pool counts as released, once each.
 - `hurry` runs the handler of each mark that it moves once, and `retry` runs each failed handler once, rather than one twice and another not at all.
 - A handler that failed after its release is the same one when it's retried.
+- When there are too few urgent marks for the pages that are given up, they take those that were named first.
 
-Those are tested against a plain model, with 5 pages and with 250 (tests/model.tests). The first is also tested by simulating guests and an operator that race while a balancer fails (tests/faults.tests). The model also repeats every earlier free after each step, and two simulations resend frees. tests/urgent.tests has examples of urgent shrinks and hurrying.
+Those are tested against a plain model, with 5 pages and with 250 (tests/model.tests). The first is also tested by simulating guests and an operator that race while a balancer fails (tests/faults.tests). The model also repeats every earlier free after each step, and two simulations resend frees. tests/urgent.tests has examples of urgent shrinks and hurrying, and tests/give_up.tests of giving up.
 
-tests/memory.tests checks that no call copies a handler for each page, and that freed leases take no memory. test/full_size.stet takes a million pages through a shrink, and test/urgent_full_size.stet through urgent and hurried ones. Those are the only checks of the time that calls take. test/misuse.sh checks that a program which drops a pool, or copies, forges or redirects a release, or makes or alters a lease or a deed, or gives the host a page by its number, doesn't compile. `stet test --scripts` runs all three.
+tests/memory.tests checks that no call copies a handler for each page, and that freed leases take no memory. test/full_size.stet takes a million pages through a shrink, test/urgent_full_size.stet through urgent and hurried ones, and test/give_up_full_size.stet through giving up. Those are the only checks of the time that calls take. test/misuse.sh checks that a program which drops a pool, or copies, forges or redirects a release, or makes or alters a lease or a deed, or gives the host a page by its number, doesn't compile. `stet test --scripts` runs all four.
