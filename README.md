@@ -121,24 +121,35 @@ For a pool of any size, after every call:
 - A handler is kept for just as long as it has a page that's surplus, or a retry that's due.
 
 For each call:
-- **`set_target`,** when it lowers the target, releases only free pages, and marks busy ones only for the rest of the reduction. Those marks have the urgency that was asked for, and earlier marks stay as they were. When it raises the target, it withdraws marks, first those of pages that were already freed. But if an urgent mark is waiting, it withdraws the waiting ordinary marks, then the urgent ones from the latest back, and only then those of freed pages. It allocates only when no mark is left, and falls short only if the host has run out. It makes marks only in a shrink, and withdraws them only in a raise. The pages that leave the pool are the ones that the host got back, and the new ones came from the host. It takes no page from a guest, and runs no handler.
+- **`set_target`** takes no page from a guest, and runs no handler. The pages that leave the pool are the ones that the host got back, and new ones come from the host.
+  - A shrink releases only free pages, and marks busy ones only for the rest of the reduction. The new marks have the urgency that was asked for, and earlier ones stay as they were.
+  - A raise makes no marks. It allocates only when no mark is left, and falls short only if the host has run out.
+  - A raise first withdraws the marks of pages that were already freed. But if an urgent mark is waiting, those go last, after the waiting ordinary marks and then the urgent ones, latest first.
 - **`acquire`** leases a free page if there is one, and never one that's surplus or that a guest has. The lease differs from every one that the pool gave before.
-- **`free`** fails just when the lease isn't good, and then names its page, runs no handler and changes nothing. Otherwise it ends that lease and no other, and takes back that page and no other. It uses the page's own mark, or else the urgent one that has waited longest, whose page is then busy again. No other mark moves or changes its place in the order. If there's no such mark, as after a withdrawal, it runs no handler and keeps the page. If there is, it runs that mark's handler once for this page, and reports its error, if any. The page leaves the pool and is counted just when the answer says that it was released.
-- **`hurry`** makes every waiting ordinary mark urgent, behind those that already were, and says how many. It moves as many of them as there are free pages for, runs one handler for each, and returns the failures of those runs, which are then due for a retry. It counts a page as released unless its handler failed first. It only runs handlers on pages that were free, so those that had already failed stay due.
-- **`retry`** runs as many handlers as were due, and returns the failures of those runs. They name the pages of the handlers that are still due, and say which of those have been released. It leaves free pages and guests' pages alone.
-- **`give_up`** drops each handler that was due for a named page, withdraws the marks of those that hadn't released theirs, and says how many of each. The other pages' failed handlers stay due. The target goes up by one for each withdrawal, the total reduction stays, and no guest loses a page. Each page whose mark is withdrawn takes the urgent mark that has waited longest, or becomes free if none is waiting. It runs one handler for each mark that moves, and no other. It returns the failures of those runs, which are then due for a retry, and counts each of their pages as released unless its handler failed first.
-- **`free`, `hurry` and `retry`** count one released page for each mark that's used up, and never make or withdraw a mark, or change the target. So a page that they count has been committed. Moving a mark takes no page from a guest, and only a waiting mark can move.
+- **`free`** fails just when the lease isn't good, and then names its page and changes nothing. Otherwise it ends only that lease, and takes back only that page.
+  - It uses the page's own mark, or else the urgent one that has waited longest, whose old page is then busy again. No other mark moves or changes its place in the order.
+  - It runs that mark's handler for this page, and reports any error. If there's no such mark, as after a withdrawal, it keeps the page.
+  - The page leaves the pool, and is counted as released, just when the answer says so.
+- **`hurry`** makes every waiting ordinary mark urgent, behind those that already were, and says how many. It moves as many of them as there are free pages for, and runs one handler for each. Handlers that had already failed stay due.
+- **`retry`** runs as many handlers as were due, and returns the failures of those runs. These name the pages that still have a retry due, and say which have been released. It leaves free pages and guests' pages alone.
+- **`give_up`** drops each handler that was due for a named page, withdraws the marks of those that hadn't released their pages, and says how many of each. Other pages' failed handlers stay due.
+  - The target goes up by one for each withdrawal. The total reduction stays as it was, and no guest loses a page.
+  - Each page whose mark is withdrawn becomes free, unless an urgent mark is waiting. Then the one that has waited longest moves to the page, and its handler runs.
+- **`hurry` and `give_up`** return the failures of the handlers that they run, which are then due for a retry. They count each page that a mark moved to as released, unless its handler failed before committing.
+- **`free`, `hurry` and `retry`** count a page as released just when its mark is committed. They never make or withdraw a mark, or change the target. Only a waiting mark can move, and that takes no page from a guest.
 - **`commit`** gives its page to the host if that release hasn't been committed yet, and otherwise releases nothing.
 - **`surplus_pages`** lists each surplus page once, and no other.
 - **`close`** hands over one deed for each of the pool's pages, as busy if a guest has it and otherwise as free, and lists the page of each handler that failed after its release. It runs no handler, and doesn't call the host.
 
+It's only tested that `free`, `hurry`, `retry` and `give_up` don't run any handler more often than this list says.
+
 The compiler also checks that no mark is copied or dropped, so each ends as one release or is withdrawn. And it checks that your code can't call `Host.release`, or make, alter or copy a deed, so each deed reaches the host at most once.
 
 ### Where the proofs stop
-- They don't see inside your handlers or your host. They take it that the pool and its handlers are given the same `Host`. Nothing checks that, and a second `Host` is given pages that it never lent. Nor does a deed say which host lent its page.
-- "Runs a handler" is proved as far as `Job.call_handler`. That its two lines call the stored handler, and pass on its error, is only tested.
-- They're about one pool, and can't tell its lease from an equal one that another pool gave.
-- The host's calls aren't counted across a handler. The link between the count and the host is the mark, which ends either in `Mark.commit` or in `Mark.withdraw`. Only marks.stet could add a third way, and no claim would notice if it did, so review any code there that takes a `Mark` apart or changes its page.
+- They don't see inside your handlers or your host. They assume that the pool and its handlers are given the same `Host`. A second one would be given pages that it never lent.
+- They're about one pool. They can't tell its lease from an equal one that another pool gave, or stop a deed from going to a host that didn't lend its page.
+- They follow a handler's run from `Job.run` as far as `Job.call_handler`. That its two lines call the stored handler, and pass on its error, is only tested. No claim says that `Job.run` is the only way to run a handler.
+- They count committed marks, and not the calls that the host gets while a handler runs. Those agree because a mark can only end in `Mark.commit` or `Mark.withdraw`. No claim would notice if marks.stet added a third way, so review any code there that takes a `Mark` apart or changes its page.
 - They say nothing about the pool after a panic. One in a handler loses the pool along with its marks, so run any part of a handler that might panic in `tasks.isolated`, and fail if it does.
 
 ## What's checked at run time
@@ -148,6 +159,7 @@ The pool panics if either of these is false:
 
 ## What's only tested
 - Over a whole series of calls, the host gets back just the pages that the pool counts as released, once each.
+- `free`, `hurry`, `retry` and `give_up` run no handler but those listed above, and don't run one an extra time. That includes not running a handler as it's given up.
 - `hurry` runs the handler of each mark that it moves once, and `retry` runs each failed handler once, rather than one twice and another not at all.
 - A handler that failed after its release is the same one when it's retried.
 - When there are too few urgent marks for the pages that are given up, they take those that were named first.
