@@ -1,5 +1,56 @@
 # Reviews
 
+## 2027-01-07, at 5678665
+No new bug. The `FakeHost` bug in the review below is still there, and its four gaps still stand, since no code has changed.
+
+That bug goes a little further. README says that a host which builds on another has to hold it in a field and call its methods. With `FakeHost`, neither `@inner.allocate()` nor `@inner.release(deed)` compiles. A user's own host gets the same `not-public` once it's moved out of the example's file, but there the error gives the cure, which is `pub fn release`.
+
+### For the owner to decide
+README.md or NOTES.md names both, so they aren't counted as bugs. Both were tried.
+
+1. **A handler that's shared by two hosts' pools can release a page that a guest is using.** A program might have a host and a pool for each NUMA node. A handler's `commit` goes to the host that surrounds the place where the handler was written, even though every call of its pool is under the right one:
+
+   ```stet
+   import local/hugepool { FakeHost, Handler, Host, Page, Pool }
+   import runs
+
+   test "two hosts" with Host = FakeHost.new(1) {
+     runs.keeping(() => {
+       on_freed: Handler = (edit release) => release.commit()
+       var first = Pool.new(), second = Pool.new()
+       _ = first.set_target(1, on_freed)
+       guest = first.acquire() else panic("a page is free")
+
+       var other = FakeHost.new(1)
+       with Host = edit other {
+         _ = second.set_target(1, on_freed)
+         lease = second.acquire() else panic("a page is free")
+         _ = second.set_target(0, on_freed)
+         freed = second.free(lease) catch _ { panic("first free") }
+         expect freed == :released
+       }
+
+       // These pass, and say what happens rather than what should.
+       expect other.lent.has(Page(1)) and second.total_released == 1
+       expect not Host.lent.has(guest.page) and first.counts().busy == 1
+       _ = first.close()
+       _ = second.close()
+     })
+   }
+   ```
+
+   The first host takes back its page 1 while a guest has it, and the second never gets its own. Nothing warns. This is gap 3 below, but an easier slip: the handler has no `with` of its own, and the compiler refuses one that's written under the inner `with`. Pages go to the right host if each host has its own `runs.keeping`, or if the handler leaves the commit to the pool. README gives neither way, and only mentions a second host under "Where the proofs stop".
+2. **Lowering the target can take more memory, after a raise that fell short.** Set the target to 10 when the host has 6 pages: 4 are missing. The host then gets 4 back from elsewhere. An operator who needs memory lowers the 10 to 8, urgently, and the pool allocates 2 more pages. Only the earlier `missing`, or `target()`, shows that the target was 6.
+
+### What was tried
+All from a separate project that imports the package, and all right unless it's listed above.
+- Every series of 6 calls on a full pool of 3, from 24 kinds of call (191 million series). After each call, no guest had lost or shared a page, the host had got just the pages counted, every earlier free was refused, and as many handlers had run as the answer implied.
+- Three pools in separate tasks that competed for one host's 3 pages, with handlers that wait and fail on either side of the commit, and a deadline on one owner (468,863 simulated runs).
+- An owner that's stopped in the middle of a handler under `runs.scope`, a pool inside `tasks.isolated`, a list of pools under `tasks.each`, and handlers that wrap other handlers.
+- Five repeating loads, including a separate shrink for each page, at 45 pool sizes from 31 to 262,145, around where a table might grow. None averaged over 1.4 µs a round. A user's test with 262,144 pages took 1.4 s.
+- About 40 more misuses don't compile. They include dropping a pool by a pattern, `break`, `try`, a failure or a container's method, altering a deed or a lease by a pattern or `swap`, passing `Host.release` as a function, and using a pool with no scope or in a second one.
+- `stet prove deps` proves all 271 claims without the saved proofs, in 3 minutes. A user's own claim that the counts add up is proved too.
+
 ## 2027-01-07, at 2624310
 One small bug, in the test fake. None in the pool itself.
 
