@@ -17,6 +17,7 @@
 11. Moving a mark never makes or loses one, changes its handler or the target, or takes a page from a guest.
 12. A handler that was given up never runs again for that release, and every other failed handler stays due.
 13. Giving up never takes a page from a guest, or ends a lease.
+14. A pool accepts only the leases that it gave, each once.
 
 A mark is *waiting* while a guest still has its page. Rules 1 to 9 hold for ordinary and urgent marks alike.
 

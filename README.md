@@ -4,7 +4,7 @@ A Stet package for a pool of huge pages that an operator can shrink while guests
 Lowering the target gives free pages back to the host at once. Busy pages are marked as surplus, and each gets a handler of yours, which releases it when its guest frees it. A handler may log, wait, notify a balancer, and fail and be retried, or be given up. Raising the target withdraws marks before it allocates any more pages. When memory is needed right now, an urgent shrink takes the first pages to be freed, whichever they are.
 
 ## Using it
-Add it to your project with `stet add PATH local/hugepool`, where PATH is this folder.
+Add it to your project with `stet add PATH local/hugepool`, where PATH is this folder. Then write `may use tasks`, indented, below its entry in your package.stet. It needs that to give each pool an id from `tasks.Notify.new`, and it starts no task.
 
 ```stet
 import runs
@@ -65,14 +65,14 @@ demo/main.stet is a longer program, with a balancer and a withdrawn mark.
 | `set_target(target, handler, :urgent)` | Does the same, but the marks that it makes are urgent. |
 | `hurry()` | Makes every waiting ordinary mark urgent. Those marks move at once to any free pages, and their handlers run. It returns how many marks were `made_urgent`, how many pages were `released`, and the handlers' `failures`. |
 | `acquire()` | Gives a free page to a guest, and returns a `Lease` whose `page` says which. It returns none if no page is free. |
-| `free(lease)` | Takes the lease's page back, and runs its handler if it's surplus or an urgent mark moves to it. It returns `:kept`, `:released`, or `:failed` if the handler did. It fails with `NotInUse` if the lease has already been freed. |
+| `free(lease)` | Takes the lease's page back, and runs its handler if it's surplus or an urgent mark moves to it. It returns `:kept`, `:released`, or `:failed` if the handler did. It fails with `NotInUse` if the lease has already been freed, or is another pool's. |
 | `retry()` | Runs each failed handler once more, and returns those that failed again. You choose when to call it, and `retries_due()` says how many are waiting. |
 | `give_up(pages)` | Drops every handler that's due for a retry for one of those pages. It returns how many handlers were `dropped`, and how many marks were `withdrawn`. If urgent marks took those pages, it also returns how many were `released`, and their handlers' `failures`. |
 | `counts()`, `target()`, `surplus_pages()`, `urgent_waiting()`, `total_reduction`, `total_released` | Say how the pool stands. |
 | `close()` | Withdraws the remaining marks, and hands you a `Deed` for each of the pool's pages. A program that could drop a pool without closing it doesn't compile. |
 
 - **A lease is good until its first `free`,** even one whose handler fails. Any later one is refused and changes nothing, whoever has the page by then, so it's safe to resend a free. You can copy, compare and store a lease, and send it to another task, but you can't make or alter one.
-- **Give a lease only to the pool that it came from.** Each pool numbers its leases from the start, so another pool can't always tell. If it has a guest on the same page, it may take that guest's page. So when you replace a pool, discard the frees that are still on their way to the old one.
+- **A pool refuses every lease that it didn't give,** in the same way, whether the other pool is open or closed and whichever host it has. So a free that's resent after you've replaced its pool does no harm. That doesn't rest on chance, since no two pools of a program have the same id.
 - **Release a page with `release.commit()`,** which is a handler's only way to do so. The page stays surplus until then. If a handler succeeds without committing, the pool commits for it.
 - **A retry runs the whole handler again.** Only the commit is sure to happen once, so the rest should be safe to repeat. If `release.is_committed()` is true, leave the page's memory alone, since the host or another guest may have it by now.
 - **Wipe a page before you call `free`,** and not in a handler. A page that's free when the pool shrinks goes back with no handler, and a raise or `give_up` can give a guest a page whose handler failed.
@@ -118,6 +118,7 @@ For a pool of any size, after every call:
 - While an urgent mark is waiting, no page is free.
 - Each surplus page has one unused mark, which can only release the page that it's on. A mark of either kind keeps the handler that it was made with, even if it moves. A handler whose page has been released has no mark, so it can't release again.
 - A lease is good from the `acquire` that gave it until its first `free`, and no other call affects it. While it's good, its page is busy or marked, and no other good lease is for that page.
+- Each lease that the pool has given has the id that the pool was made with, and a lease with any other id is refused.
 - A handler is kept for just as long as it has a page that's surplus, or a retry that's due.
 
 For each call:
@@ -147,7 +148,7 @@ The compiler also checks that no mark is copied or dropped, so each ends as one 
 
 ### Where the proofs stop
 - They don't see inside your handlers or your host. They assume that the pool and its handlers are given the same `Host`. A second one would be given pages that it never lent.
-- They're about one pool. They can't tell its lease from an equal one that another pool gave, or stop a deed from going to a host that didn't lend its page.
+- They're about one pool. That no other has the same id is only tested, and rests on std's word that `tasks.Notify.new` never repeats one. And they can't stop a deed from going to a host that didn't lend its page.
 - They follow a handler's run from `Job.run` as far as `Job.call_handler`. That its two lines call the stored handler, and pass on its error, is only tested. No claim says that `Job.run` is the only way to run a handler.
 - They count committed marks, and not the calls that the host gets while a handler runs. Those agree because a mark can only end in `Mark.commit` or `Mark.withdraw`. No claim would notice if marks.stet added a third way, so review any code there that takes a `Mark` apart or changes its page.
 - They say nothing about the pool after a panic. One in a handler loses the pool along with its marks, so run any part of a handler that might panic in `tasks.isolated`, and fail if it does.
@@ -164,6 +165,6 @@ The pool panics if either of these is false:
 - A handler that failed after its release is the same one when it's retried.
 - When there are too few urgent marks for the pages that are given up, they take those that were named first.
 
-Those are tested against a plain model, with 5 pages and with 250 (tests/model.tests). The first is also tested by simulating guests and an operator that race while a balancer fails (tests/faults.tests). The model also repeats every earlier free after each step, and two simulations resend frees. tests/urgent.tests has examples of urgent shrinks and hurrying, and tests/give_up.tests of giving up.
+Those are tested against a plain model, with 5 pages and with 250 (tests/model.tests). The first is also tested by simulating guests and an operator that race while a balancer fails (tests/faults.tests). The model also repeats every earlier free after each step, and two simulations resend frees. tests/other_pools.tests sends each of several pools the leases of all the others. tests/urgent.tests has examples of urgent shrinks and hurrying, and tests/give_up.tests of giving up.
 
 tests/memory.tests checks that no call copies a handler for each page, and that freed leases take no memory. test/full_size.stet takes a million pages through a shrink, test/urgent_full_size.stet through urgent and hurried ones, and test/give_up_full_size.stet through giving up. Those are the only checks of the time that calls take. test/misuse.sh checks that a program which drops a pool, or copies, forges or redirects a release, or makes or alters a lease or a deed, or gives the host a page by its number, doesn't compile. `stet test --scripts` runs all four.

@@ -57,7 +57,8 @@ Relender is Host {
 done
 
 refuses type-mismatch 'pub fn by_number(edit pool: Pool) { _ = pool.free(Page(1)) }'
-refuses private-field 'pub fn forge(page: Page) -> Lease { Lease { page, serial: 0 } }'
+refuses private-field 'import tasks
+pub fn forge(page: Page) -> Lease { Lease { page, pool_id: tasks.Notify.new(), serial: 0 } }'
 refuses not-listed 'import ../leases { Leases }
 pub fn forge(page: Page) -> Lease { var own = Leases.new(); own.give(page) }'
 refuses private-field 'pub fn redirect(edit lease: Lease) { lease.page = Page(1) }'
