@@ -24,6 +24,14 @@ fn release_a_page(edit pool: Pool, on_freed: Handler) {
   lease = pool.acquire() else panic("a page is free")
   _ = pool.set_target(0, on_freed)
   _ = pool.free(lease) catch _ { panic("first free") }
+}
+
+fn with_pool(use: scope fn(edit Pool)) {
+  runs.keeping(() => {
+    var pool = Pool.new()
+    use(edit pool)
+    _ = pool.close()
+  })
 }'
 
 run() {
@@ -42,7 +50,17 @@ refuses() {
   fi
 }
 
-refuses "two hosts in one scope" provider-conflict '
+# Takes a name, and a program with a block that's headed SECOND_HOST. It has to be refused if that
+# provides another host, and to run if it doesn't.
+needs_one_host() {
+  refuses "$1" provider-conflict "$(echo "$2" | sed 's/SECOND_HOST/with Host = Node {}/')"
+  if ! report=$(run "$(echo "$2" | sed 's/SECOND_HOST/if true/')"); then
+    echo "With one host, $1 should run, but got: $report"
+    status=1
+  fi
+}
+
+needs_one_host "a Handler value" '
 fn main() {
   with Host = Node {} {
     runs.keeping(() => {
@@ -50,10 +68,81 @@ fn main() {
       var first = Pool.new(), second = Pool.new()
       _ = first.set_target(1, on_freed)
       _ = first.acquire()
-      with Host = Node {} { release_a_page(edit second, on_freed) }
+      SECOND_HOST { release_a_page(edit second, on_freed) }
       _ = first.close()
       _ = second.close()
     })
+  }
+}'
+
+needs_one_host "a handler that's passed into a scope" '
+fn run_node(on_freed: concurrent fn(edit Release) fails HandlerError) {
+  SECOND_HOST { with_pool((edit pool) => release_a_page(edit pool, on_freed)) }
+}
+
+fn main() { with Host = Node {} { run_node(just_release) } }'
+
+needs_one_host "a function that makes the handler" '
+fn run_node(make: scope fn() -> Handler) {
+  SECOND_HOST { with_pool((edit pool) => release_a_page(edit pool, make())) }
+}
+
+fn main() { with Host = Node {} { run_node(() => just_release) } }'
+
+needs_one_host "a closure that's lent the pool" '
+fn run_node(operate: fn(edit Pool)) {
+  SECOND_HOST {
+    with_pool((edit pool) => {
+      _ = pool.set_target(1, (edit _release) => {})
+      operate(edit pool)
+    })
+  }
+}
+
+fn main() {
+  with Host = Node {} { run_node((edit pool) => release_a_page(edit pool, just_release)) }
+}'
+
+# These are all of the calls that may take a page from a host, or give one back.
+for call in 'set_target(1, (edit _release) => {})' 'free(lease) catch _ { panic("first free") }' \
+  'hurry()' 'retry()' 'give_up([lease.page])'; do
+  needs_one_host "$call" "
+fn main() {
+  with Host = Node {} {
+    with_pool((edit pool) => {
+      _ = pool.set_target(1, just_release)
+      if pool.acquire() is some(lease) {
+        SECOND_HOST { _ = pool.$call }
+        Console.print(\"{lease.page}\")
+      }
+    })
+  }
+}"
+done
+
+# Outside its pool's scope, a release could be committed under any host.
+refuses "a handler that commits in a scope of its own" function-stored '
+fn on_freed(edit release: Release) { runs.keeping(() => release.commit()) }
+
+fn run_node(handler: concurrent fn(edit Release) fails HandlerError) {
+  with Host = Node {} { with_pool((edit pool) => release_a_page(edit pool, handler)) }
+}
+
+fn main() { with Host = Node {} { run_node(on_freed) } }'
+
+refuses "a provider that commits" function-stored '
+port Finisher { finish(edit release: Release) }
+type Committer {}
+
+Committer is Finisher {
+  fn finish(self, edit release: Release) { release.commit() }
+}
+
+fn on_freed(edit release: Release) { Finisher.finish(edit release) }
+
+fn main() {
+  with Host = Node {}, Finisher = Committer {} {
+    with Host = Node {} { with_pool((edit pool) => release_a_page(edit pool, on_freed)) }
   }
 }'
 
