@@ -18,6 +18,7 @@
 12. A handler that was given up never runs again for that release, and every other failed handler stays due.
 13. Giving up never takes a page from a guest, or ends a lease.
 14. A pool accepts only the leases that it gave, each once.
+15. Sharing a handler between pools never sends a page to a host that didn't lend it.
 
 A mark is *waiting* while a guest still has its page. Rules 1 to 9 hold for ordinary and urgent marks alike.
 
@@ -38,4 +39,4 @@ A mark is *waiting* while a guest still has its page. Rules 1 to 9 hold for ordi
 - Free pages that go back at once have no handler.
 - Closing a pool withdraws its marks, releases nothing, and hands the pages to the caller. It drops the handlers that are waiting for a retry, and lists the pages that those had already released.
 - A panic in a handler is a bug in the user's program, and ends the pool. Its marks are lost, without being released or withdrawn.
-- Giving one pool a second host is a bug in the user's program too, as is giving a closed pool's pages to a host that didn't lend them.
+- Giving a closed pool's pages to a host that didn't lend them is a bug in the user's program too.

@@ -73,16 +73,63 @@ demo/main.stet is a longer program, with a balancer and a withdrawn mark.
 
 - **A lease is good until its first `free`,** even one whose handler fails. Any later one is refused and changes nothing, whoever has the page by then, so it's safe to resend a free. You can copy, compare and store a lease, and send it to another task, but you can't make or alter one.
 - **A pool refuses every lease that it didn't give,** in the same way, whether the other pool is open or closed and whichever host it has. So a free that's resent after you've replaced its pool does no harm. That doesn't rest on chance, since no two pools of a program have the same id.
-- **Release a page with `release.commit()`,** which is a handler's only way to do so. The page stays surplus until then. If a handler succeeds without committing, the pool commits for it.
+- **Release a page with `release.commit()`,** which is a handler's only way to do so. The page stays surplus until then. If a handler succeeds without committing, the pool commits for it. You can pass a `Release` to your own functions, but not to a port's operation or into another scope, so give those its `page`.
 - **A retry runs the whole handler again.** Only the commit is sure to happen once, so the rest should be safe to repeat. If `release.is_committed()` is true, leave the page's memory alone, since the host or another guest may have it by now.
 - **Wipe a page before you call `free`,** and not in a handler. A page that's free when the pool shrinks goes back with no handler, and a raise or `give_up` can give a guest a page whose handler failed.
 - **Your host is given a `Deed`,** whose `page` says which page it gets. Only a pool can make one, or call `Host.release`. So a host that builds on another has to hold it in a field, and call its methods.
 - **Give back a closed pool's pages yourself,** by passing their deeds to the `release` method of the host that lent them, as the example does. Guests still have the `busy` pages, so keep each of those deeds until its guest is done, and remember that no pool is left to refuse an earlier guest's resent free. A page whose deed you drop is never given back.
-- **Keep the pool inside `runs.keeping` or `runs.scope`,** and provide `Host` and your handlers' ports outside it, from shared types.
+- **Keep the pool inside `runs.keeping` or `runs.scope`,** and provide `Host` and your handlers' ports outside it, from shared types. A scope has just one host, so see "Two hosts" if you have more.
 - **One task owns a pool.** `free`, `hurry`, `retry` and `give_up` wait for their handlers, so give a handler's waits a time limit. Other tasks can send the owner messages, as in tests/faults.tests.
 - **For your own tests,** `FakeHost.new(capacity)` provides `Host`.
 
 A call takes constant time, on average, for each page that it handles. `give_up` also looks at every handler that failed after its release, so name many pages in one call. The pool keeps nothing for a lease that has been freed. A shrink also keeps one copy of what its handler captures, until the last of its pages is done with it. If you give a large table to many shrinks, wrap it in `Frozen.of` so that they share it.
+
+## Two hosts
+Give each host its own `runs.keeping`, inside its `with`, and make its pool there. To run them at once, give each a task. They can all have the same handler function.
+
+```stet
+import runs
+import tasks
+import local/hugepool { Deed, Host, Page, Pool, Release }
+
+shared type Node { number: Int, allocated: Int = 0 }
+
+Node is Host {
+  fn allocate(edit self) -> Page? {
+    @allocated += 1
+    Page(@allocated)
+  }
+
+  fn release(self, take deed: Deed) { Console.print("node {@number} got page {deed.page} back") }
+}
+
+fn on_freed(edit release: Release) { release.commit() }
+
+// A real one would go on to take messages from its guests and the operator.
+fn run_node(number: Int) {
+  var node = Node { number }
+  closed = with Host = edit node {
+    runs.keeping(() => {
+      var pool = Pool.new()
+      _ = pool.set_target(1, on_freed)
+      lease = pool.acquire() else panic("the pool has a page")
+      _ = pool.set_target(0, on_freed)
+      _ = pool.free(lease) catch _ { panic("this is the lease's first free") }
+      pool.close()
+    })
+  }
+
+  for deed in take closed.free { node.release(deed) }
+}
+
+fn main() { tasks.each_index(2, run_node) }
+```
+This prints:
+
+    node 0 got page 1 back
+    node 1 got page 1 back
+
+Name the handler inside each scope, as this does. A program doesn't compile if it calls a pool under a `with Host` that's inside the pool's scope, or gives a pool a handler that would commit under another host. The error is `provider-conflict`. If the handler was passed in as a function parameter, that comes from a build or a test, and not from `stet check`.
 
 ## Ordinary or urgent?
 A mark is *waiting* while a guest still has its page.
@@ -144,12 +191,12 @@ For each call:
 
 It's only tested that `free`, `hurry`, `retry` and `give_up` don't run any handler more often than this list says.
 
-The compiler also checks that no mark is copied or dropped, so each ends as one release or is withdrawn. And it checks that your code can't call `Host.release`, or make, alter or copy a deed, so each deed reaches the host at most once.
+The compiler also checks that no mark is copied or dropped, so each ends as one release or is withdrawn. And it checks that your code can't call `Host.release`, or make, alter or copy a deed, so each deed reaches the host at most once. It also checks that a pool's calls and its handlers' commits all use the one host that's around the pool's scope.
 
 ### Where the proofs stop
-- They don't see inside your handlers or your host. They assume that the pool and its handlers are given the same `Host`. A second one would be given pages that it never lent.
+- They don't see inside your handlers or your host. They assume that the pool and its handlers are given the same `Host`. The compiler checks that because of scopes.stet, and no claim would notice if that stopped working, though test/wrong_host.sh would.
 - They're about one pool. That no other has the same id is only tested, and rests on std's word that `tasks.Notify.new` never repeats one. And they can't stop a deed from going to a host that didn't lend its page.
-- They follow a handler's run from `Job.run` as far as `Job.call_handler`. That its two lines call the stored handler, and pass on its error, is only tested. No claim says that `Job.run` is the only way to run a handler.
+- They follow a handler's run from `Job.run` as far as `call_handler`. That this calls the job's stored handler, and passes on its error, is only tested. No claim says that `Job.run` is the only way to run a handler.
 - They count committed marks, and not the calls that the host gets while a handler runs. Those agree because a mark can only end in `Mark.commit` or `Mark.withdraw`. No claim would notice if marks.stet added a third way, so review any code there that takes a `Mark` apart or changes its page.
 - They say nothing about the pool after a panic. One in a handler loses the pool along with its marks, so run any part of a handler that might panic in `tasks.isolated`, and fail if it does.
 
@@ -165,6 +212,6 @@ The pool panics if either of these is false:
 - A handler that failed after its release is the same one when it's retried.
 - When there are too few urgent marks for the pages that are given up, they take those that were named first.
 
-Those are tested against a plain model, with 5 pages and with 250 (tests/model.tests). The first is also tested by simulating guests and an operator that race while a balancer fails (tests/faults.tests). The model also repeats every earlier free after each step, and two simulations resend frees. tests/other_pools.tests sends each of several pools the leases of all the others. tests/urgent.tests has examples of urgent shrinks and hurrying, and tests/give_up.tests of giving up.
+Those are tested against a plain model, with 5 pages and with 250 (tests/model.tests). The first is also tested by simulating guests and an operator that race while a balancer fails (tests/faults.tests). The model also repeats every earlier free after each step, and two simulations resend frees. tests/other_pools.tests sends each of several pools the leases of all the others. tests/two_hosts.tests runs two hosts at once. tests/urgent.tests has examples of urgent shrinks and hurrying, and tests/give_up.tests of giving up.
 
-tests/memory.tests checks that no call copies a handler for each page, and that freed leases take no memory. test/full_size.stet takes a million pages through a shrink, test/urgent_full_size.stet through urgent and hurried ones, and test/give_up_full_size.stet through giving up. Those are the only checks of the time that calls take. test/misuse.sh checks that a program which drops a pool, or copies, forges or redirects a release, or makes or alters a lease or a deed, or gives the host a page by its number, doesn't compile. `stet test --scripts` runs all four.
+tests/memory.tests checks that no call copies a handler for each page, and that freed leases take no memory. test/full_size.stet takes a million pages through a shrink, test/urgent_full_size.stet through urgent and hurried ones, and test/give_up_full_size.stet through giving up. Those are the only checks of the time that calls take. test/misuse.sh checks that a program which drops a pool, or copies, forges or redirects a release, or makes or alters a lease or a deed, or gives the host a page by its number, doesn't compile, and test/wrong_host.sh checks the same of one that mixes two hosts. `stet test --scripts` runs them all.

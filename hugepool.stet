@@ -10,6 +10,7 @@ import ./deeds
 import ./handlers { HandlerId, Handlers }
 import ./leases { Leases }
 import ./marks { Job }
+import ./scopes { require_scopes_host }
 import ./waiting { Waiting, add_job, holds }
 
 // A page only goes back to the host as a free page in a shrink, or by using up its mark.
@@ -993,6 +994,7 @@ fn Pool.allocate_page(edit self) -> Bool {
   // Every mark is withdrawn before a page is allocated.
   proved require @surplus() == 0
 
+  require_scopes_host()
   page = Host.allocate() else return false
   if @has(page) { panic("the host allocated a page that the pool already has") }
   @free_pages.add(page)

@@ -18,7 +18,7 @@ fn run_replacing(page: Page, has_released: Bool) {
     var handlers = Handlers.new()
     id = handlers.add((edit release) => replace_release(edit release, page), job_count: 1)
     var job = Job.new(own_page, id)
-    if has_released { job.release.commit() }
+    if has_released and job.mark.take() is some(mark) { mark.commit() }
     _ = job.run(handlers)
     job.discard(edit handlers)
   })
