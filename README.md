@@ -80,9 +80,29 @@ demo/main.stet is a longer program, with a balancer and a withdrawn mark.
 - **Give back a closed pool's pages yourself,** by passing their deeds to the `release` method of the host that lent them, as the example does. Guests still have the `busy` pages, so keep each of those deeds until its guest is done, and remember that no pool is left to refuse an earlier guest's resent free. A page whose deed you drop is never given back.
 - **Keep the pool inside `runs.keeping` or `runs.scope`,** and provide `Host` and your handlers' ports outside it, from shared types. A scope has just one host, so see "Two hosts" if you have more.
 - **One task owns a pool.** `free`, `hurry`, `retry` and `give_up` wait for their handlers, so give a handler's waits a time limit. Other tasks can send the owner messages, as in tests/faults.tests.
-- **For your own tests,** `FakeHost.new(capacity)` provides `Host`.
+- **For your own tests,** `FakeHost.new(capacity)` provides `Host`. You can also call its `allocate` and `release` yourself, and its `lent` has the pages that it hasn't got back.
 
 A call takes constant time, on average, for each page that it handles. `give_up` also looks at every handler that failed after its release, so name many pages in one call. The pool keeps nothing for a lease that has been freed. A shrink also keeps one copy of what its handler captures, until the last of its pages is done with it. If you give a large table to many shrinks, wrap it in `Frozen.of` so that they share it.
+
+## A host in its own file
+For your other files to use a host, its type, its `is Host` block and the methods in that block each need `pub`. Without it on a method, `with Host = …` works but `memory.release(deed)` doesn't compile. They also need a `pub` way to make one, since its fields are private.
+
+```stet
+import local/hugepool { Deed, Host, Page }
+
+pub shared type Memory { allocated: Int = 0 }
+
+pub fn Memory.new() -> Memory { Memory {} }
+
+pub Memory is Host {
+  pub fn allocate(edit self) -> Page? {
+    @allocated += 1
+    Page(@allocated)
+  }
+
+  pub fn release(self, take deed: Deed) { Console.print("page {deed.page} went back to the host") }
+}
+```
 
 ## Two hosts
 Give each host its own `runs.keeping`, inside its `with`, and make its pool there. To run them at once, give each a task. They can all have the same handler function.
@@ -214,4 +234,4 @@ The pool panics if either of these is false:
 
 Those are tested against a plain model, with 5 pages and with 250 (tests/model.tests). The first is also tested by simulating guests and an operator that race while a balancer fails (tests/faults.tests). The model also repeats every earlier free after each step, and two simulations resend frees. tests/other_pools.tests sends each of several pools the leases of all the others. tests/two_hosts.tests runs two hosts at once. tests/urgent.tests has examples of urgent shrinks and hurrying, and tests/give_up.tests of giving up.
 
-tests/memory.tests checks that no call copies a handler for each page, and that freed leases take no memory. test/full_size.stet takes a million pages through a shrink, test/urgent_full_size.stet through urgent and hurried ones, and test/give_up_full_size.stet through giving up. Those are the only checks of the time that calls take. test/misuse.sh checks that a program which drops a pool, or copies, forges or redirects a release, or makes or alters a lease or a deed, or gives the host a page by its number, doesn't compile, and test/wrong_host.sh checks the same of one that mixes two hosts. `stet test --scripts` runs them all.
+tests/memory.tests checks that no call copies a handler for each page, and that freed leases take no memory. test/full_size.stet takes a million pages through a shrink, test/urgent_full_size.stet through urgent and hurried ones, and test/give_up_full_size.stet through giving up. Those are the only checks of the time that calls take. test/misuse.sh checks that a program which drops a pool, or copies, forges or redirects a release, or makes or alters a lease or a deed, or gives the host a page by its number, doesn't compile, and test/wrong_host.sh checks the same of one that mixes two hosts. test/as_user.sh follows this page in a new project. `stet test --scripts` runs them all.

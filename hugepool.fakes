@@ -9,14 +9,14 @@ pub shared type FakeHost {
 pub fn FakeHost.new(capacity: Size) -> FakeHost { FakeHost { capacity } }
 
 pub FakeHost is Host {
-  fn allocate(edit self) -> Page? {
+  pub fn allocate(edit self) -> Page? {
     if @lent.size == @capacity { return none }
     page = @returned.pop() else Page(@lent.size + 1)
     @lent.add(page)
     page
   }
 
-  fn release(edit self, take deed: Deed) {
+  pub fn release(edit self, take deed: Deed) {
     page = deed.page
     if not @lent.swap_remove(page) { panic("page {page} was released, but wasn't the pool's") }
     @returned.push(page)

@@ -37,6 +37,16 @@ for heading in 'Using it' 'Two hosts'; do
   output "$heading" | diff - printed.txt
 done
 
+# The first program prints the same with its host in another file.
+program 'A host in its own file' > src/memory.stet
+program 'Using it' | sed '
+  /^shared type Memory/,/^}/d
+  s|^import local/hugepool.*|&\nimport ./memory { Memory }|
+  s|Memory {}|Memory.new()|
+' > src/main.stet
+stet run src/main.stet > printed.txt
+output 'Using it' | diff - printed.txt
+
 # These use the package as README tells a user's tests to.
 for name in fake_host other_pools two_hosts; do
   sed 's|^import hugepool|import local/hugepool|' "$package/tests/$name.tests" > "src/$name.tests"
