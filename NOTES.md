@@ -1,8 +1,5 @@
 # Notes
 
-## Open questions
-- **What should become of a page that's given up while an urgent mark is waiting?** The ticket for giving up says that it becomes free, but rule 10 allows no free page then. Rule 10 is kept. The page's handler is dropped, its mark is withdrawn and the target goes up, as the ticket says. But then the urgent mark that has waited longest moves to the page, and its handler runs in that call, as if a guest had freed the page. If that's the same broken handler, the page is due for a retry again, under the new mark. The other way to keep the rule is to ignore such a page until no urgent mark waits, which would leave its handler due.
-
 ## What must always hold
 1. The pages released never add up to more than the reduction that was asked for.
 2. A handler that fails and is retried never releases its page twice.
@@ -23,7 +20,7 @@
 A mark is *waiting* while a guest still has its page. Rules 1 to 9 hold for ordinary and urgent marks alike.
 
 ## Other rules
-- The target is the number of free and busy pages. If the host runs out during a raise, the target stays at what the pool got, so a later call with a larger number is a raise.
+- The target is the number of free and busy pages. If the host runs out during a raise, the target stays at what the pool got, so a later call with a larger number is a raise. That includes asking for 8, urgently or not, after asking for 10 and getting 6.
 - The pool chooses which busy pages to mark, and promises no order.
 - An ordinary mark stays on its page, even if an unmarked page is freed sooner. Unless an urgent mark takes it, that page stays in the pool as a free one.
 - A waiting urgent mark moves, with its handler, to the next unmarked page that's freed or given up, and the page that it left is busy again. A freed page that has a mark of its own uses that one. A mark whose handler has run never moves.
@@ -34,9 +31,10 @@ A mark is *waiting* while a guest still has its page. Rules 1 to 9 hold for ordi
 - Once no urgent mark is waiting, even partway through a call, a raise first withdraws the marks of pages that were freed but whose handlers failed before releasing them. Those pages become free, and their handlers are neither retried nor told.
 - A release can't be withdrawn. A handler that failed after its release is still retried after a raise.
 - Giving up on a page drops every handler that's due for a retry for it, and neither runs nor tells them. If one had released the page, the release stands, and closing doesn't list it. If one hadn't, its mark is withdrawn, the page becomes free unless an urgent mark takes it, and the target goes up by one. The total reduction stays as it was.
+- A page that's given up while an urgent mark is waiting takes the one that has waited longest, whose handler runs in that call. So giving up again and again on a broken handler can undo the whole of its urgent shrink.
 - Giving up ignores a page with no retry due, and one that's named a second time. It leaves a mark whose handler hasn't run yet, and a handler that first fails during that call.
 - If a call gives up more pages than there are urgent marks waiting, those marks take the ones that were named first.
 - Free pages that go back at once have no handler.
 - Closing a pool withdraws its marks, releases nothing, and hands the pages to the caller. It drops the handlers that are waiting for a retry, and lists the pages that those had already released.
 - A panic in a handler is a bug in the user's program, and ends the pool. Its marks are lost, without being released or withdrawn.
-- Giving a closed pool's pages to a host that didn't lend them is a bug in the user's program too.
+- Giving a closed pool's pages to a host that didn't lend them is a bug in the user's program too, and so is a handler that sets up a host of its own to catch a deed.

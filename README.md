@@ -73,6 +73,7 @@ demo/main.stet is a longer program, with a balancer and a withdrawn mark.
 
 - **A lease is good until its first `free`,** even one whose handler fails. Any later one is refused and changes nothing, whoever has the page by then, so it's safe to resend a free. You can copy, compare and store a lease, and send it to another task, but you can't make or alter one.
 - **A pool refuses every lease that it didn't give,** in the same way, whether the other pool is open or closed and whichever host it has. So a free that's resent after you've replaced its pool does no harm. That doesn't rest on chance, since no two pools of a program have the same id.
+- **After a raise that fell short, the target is what the pool got.** If you ask for 10 and get 6, then asking for 8 is a raise, even if it's urgent, and may take two more pages from the host. So when you mean to shrink, start from `target()`.
 - **Release a page with `release.commit()`,** which is a handler's only way to do so. The page stays surplus until then. If a handler succeeds without committing, the pool commits for it. You can pass a `Release` to your own functions, but not to a port's operation or into another scope, so give those its `page`.
 - **A retry runs the whole handler again.** Only the commit is sure to happen once, so the rest should be safe to repeat. If `release.is_committed()` is true, leave the page's memory alone, since the host or another guest may have it by now.
 - **Wipe a page before you call `free`,** and not in a handler. A page that's free when the pool shrinks goes back with no handler, and a raise or `give_up` can give a guest a page whose handler failed.
@@ -176,7 +177,7 @@ Every handler that's due for one of those pages is dropped, and is neither run n
 - **If it hadn't,** its mark is withdrawn. The page becomes free and the target goes up by one, while `total_reduction` stays as it was. To give the host that memory after all, lower the target again.
 - **A page with no retry due is ignored,** and so is one that's named a second time. A mark whose handler hasn't run yet isn't given up.
 
-**While an urgent mark is waiting, a page that's given up doesn't become free.** Its own mark is still withdrawn, and the target still goes up. But the urgent mark that has waited longest then moves to it and has its handler run, as if a guest had freed the page. If that handler fails, it's in the answer's `failures` and is due for a retry. It may be the same broken one, since a shrink's marks share a handler, and you can then give up on the page again.
+**While an urgent mark is waiting, a page that's given up doesn't become free.** Its own mark is still withdrawn, and the target still goes up. But the urgent mark that has waited longest then moves to it and has its handler run, as if a guest had freed the page. If that handler fails, it's in the answer's `failures` and is due for a retry. It may be the same broken one, since a shrink's marks share a handler, and you can then give up on the page again. **Doing that again and again can undo the whole of an urgent shrink,** since each time withdraws another of its marks and releases nothing. So check `target()` afterward, and shrink again with a handler that works.
 
 ## What's proved
 For a pool of any size, after every call:
@@ -215,7 +216,7 @@ The compiler also checks that no mark is copied or dropped, so each ends as one 
 
 ### Where the proofs stop
 - They don't see inside your handlers or your host. They assume that the pool and its handlers are given the same `Host`. The compiler checks that because of scopes.stet, and no claim would notice if that stopped working, though test/wrong_host.sh would.
-- They're about one pool. That no other has the same id is only tested, and rests on std's word that `tasks.Notify.new` never repeats one. And they can't stop a deed from going to a host that didn't lend its page.
+- They're about one pool. That no other has the same id is only tested, and rests on std's word that `tasks.Notify.new` never repeats one. And they can't stop a deed from going to a host that didn't lend its page. So don't have a handler set up a host of its own to catch a deed, which is a bug in your program. By lending its page's number to a pool of its own, it could get a second deed for that page.
 - They follow a handler's run from `Job.run` as far as `call_handler`. That this calls the job's stored handler, and passes on its error, is only tested. No claim says that `Job.run` is the only way to run a handler.
 - They count committed marks, and not the calls that the host gets while a handler runs. Those agree because a mark can only end in `Mark.commit` or `Mark.withdraw`. No claim would notice if marks.stet added a third way, so review any code there that takes a `Mark` apart or changes its page.
 - They say nothing about the pool after a panic. One in a handler loses the pool along with its marks, so run any part of a handler that might panic in `tasks.isolated`, and fail if it does.

@@ -62,6 +62,20 @@ test "the target stops at what the host could give" {
   })
 }
 
+test "after a raise that fell short, a number above what the pool got is a raise" {
+  with_pool(free: 0, busy: 0, (edit pool, _) => {
+    // Another pool has two of the host's eight pages, for a while.
+    var other = Pool.new()
+    _ = other.set_target(2, just_release)
+    expect pool.set_target(10, just_release) == Resize { allocated: 6, missing: 4 }
+    expect pool.target() == 6
+
+    _ = other.set_target(0, just_release)
+    _ = other.close()
+    expect pool.set_target(8, just_release, each(Urgency.all)) == Resize { allocated: 2 }
+  })
+}
+
 test "free pages go back at once" {
   with_pool(free: 3, busy: 1, (edit pool, leases) => {
     expect pool.set_target(1, just_release) == Resize { released: 3 }

@@ -194,3 +194,13 @@ test "giving up on a handler that failed late moves no urgent mark" {
     expect pool.urgent_waiting() == 1 and Witness.ran.calls.size == 1
   })
 }
+
+test "giving up again and again on a broken handler undoes the whole of its urgent shrink" {
+  _ = with_full_pool(3, (edit pool, guests) => {
+    _ = pool.set_target(0, fails_early, :urgent)
+    expect pool.free(guests[0]) is :failed(_)
+    for _ in 0..3 { expect pool.give_up([guests[0].page]).withdrawn == 1 }
+    expect pool.counts() == Counts { size: 3, free: 1, busy: 2 } and pool.retries_due() == 0
+    expect Host.release never called
+  })
+}
