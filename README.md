@@ -150,7 +150,7 @@ This prints:
     node 0 got page 1 back
     node 1 got page 1 back
 
-Name the handler inside each scope, as this does. A program doesn't compile if it calls a pool under a `with Host` that's inside the pool's scope, or gives a pool a handler that would commit under another host. The error is `provider-conflict`. If the handler was passed in as a function parameter, that comes from a build or a test, and not from `stet check`.
+Name the handler inside each scope, as this does. A program doesn't compile if it calls `set_target`, `free`, `hurry`, `retry` or `give_up` under a `with Host` that's inside the pool's scope, or gives a pool a handler that would commit under another host. The error is `provider-conflict`.
 
 ## Ordinary or urgent?
 A mark is *waiting* while a guest still has its page.
@@ -216,7 +216,8 @@ The compiler also checks that no mark is copied or dropped, so each ends as one 
 
 ### Where the proofs stop
 - They don't see inside your handlers or your host. They assume that the pool and its handlers are given the same `Host`. The compiler checks that because of scopes.stet, and no claim would notice if that stopped working, though test/wrong_host.sh would.
-- They're about one pool. That no other has the same id is only tested, and rests on std's word that `tasks.Notify.new` never repeats one. And they can't stop a deed from going to a host that didn't lend its page. So don't have a handler set up a host of its own to catch a deed, which is a bug in your program. By lending its page's number to a pool of its own, it could get a second deed for that page.
+- They're about one pool. That no other has the same id is only tested, and rests on std's word that `tasks.Notify.new` never repeats one.
+- They can't stop you from giving a closed pool's deed to a host that didn't lend its page. A handler that sets up a host of its own to catch a deed is a bug in your program too. By lending its page's number to a pool of its own, it could get a second deed for that page.
 - They follow a handler's run from `Job.run` as far as `call_handler`. That this calls the job's stored handler, and passes on its error, is only tested. No claim says that `Job.run` is the only way to run a handler.
 - They count committed marks, and not the calls that the host gets while a handler runs. Those agree because a mark can only end in `Mark.commit` or `Mark.withdraw`. No claim would notice if marks.stet added a third way, so review any code there that takes a `Mark` apart or changes its page.
 - They say nothing about the pool after a panic. One in a handler loses the pool along with its marks, so run any part of a handler that might panic in `tasks.isolated`, and fail if it does.

@@ -1,6 +1,5 @@
 #!/bin/sh
-# Checks that a program which could send a page to a host that didn't lend it doesn't compile. Some
-# of these are only refused by a build, and not by `stet check`.
+# Checks that a program which could send a page to a host that didn't lend it doesn't compile.
 set -eu
 
 mkdir -p tmp
