@@ -1,32 +1,11 @@
-import runs
 import sim
 import tasks
+import ./tests/helpers {
+  Balancer, Witness, closed_after, down, fail_before_release, flaky, just_release, pages_of,
+  with_pool,
+}
 
 with Host = FakeHost.new(8)
-
-// Handlers tell this what they see.
-port Witness {
-  saw(page: Page, is_committed: Bool)
-}
-
-fn just_release(edit release: Release) {
-  Witness.saw(release.page, release.is_committed())
-  release.commit()
-}
-
-const down = HandlerError { reason: "the balancer is down" }
-
-// Fails while the balancer is down, either before it has released its page or after.
-fn flaky(edit release: Release, commits_first: Bool) {
-  Witness.saw(release.page, release.is_committed())
-  if commits_first { release.commit() }
-  if not Balancer.is_up() { fail down }
-  release.commit()
-}
-
-port Balancer {
-  is_up() -> Bool
-}
 
 // The balancer will be down that many times, and then up.
 fn fail_next(times: Size) {
@@ -34,21 +13,8 @@ fn fail_next(times: Size) {
   Balancer.is_up.answer_next(true)
 }
 
-// Runs `check` on a pool with that many free and busy pages, and gives it the busy ones' leases.
-fn with_pool(free: Size, busy: Size, check: scope fn(edit Pool, [Lease])) {
-  runs.keeping(() => {
-    var pool = Pool.new()
-    _ = pool.set_target(free + busy, just_release)
-    leases = List.filled_by(busy, _ => pool.acquire() else panic("the host is too small"))
-    check(edit pool, leases)
-    _ = pool.close()
-  })
-}
-
-fn pages_of(leases: [Lease]) -> List<Page> { leases.map(lease => lease.page) }
-
 test "raising the target allocates pages" {
-  with_pool(free: 0, busy: 0, (edit pool, _) => {
+  with_pool((edit pool, _) => {
     expect pool.set_target(3, just_release) == Resize { allocated: 3 }
     expect pool.set_target(3, just_release) == Resize {}
     expect pool.counts() == Counts { size: 3, free: 3 } and Host.lent.size == 3
@@ -56,14 +22,14 @@ test "raising the target allocates pages" {
 }
 
 test "the target stops at what the host could give" {
-  with_pool(free: 0, busy: 0, (edit pool, _) => {
+  with_pool((edit pool, _) => {
     expect pool.set_target(1 << 56, just_release) == Resize { allocated: 8, missing: (1 << 56) - 8 }
     expect pool.target() == 8
   })
 }
 
 test "after a raise that fell short, a number above what the pool got is a raise" {
-  with_pool(free: 0, busy: 0, (edit pool, _) => {
+  with_pool((edit pool, _) => {
     // Another pool has two of the host's eight pages, for a while.
     var other = Pool.new()
     _ = other.set_target(2, just_release)
@@ -79,12 +45,12 @@ test "after a raise that fell short, a number above what the pool got is a raise
 test "free pages go back at once" {
   with_pool(free: 3, busy: 1, (edit pool, leases) => {
     expect pool.set_target(1, just_release) == Resize { released: 3 }
-    expect Host.lent.keys() == pages_of(leases) and Witness.saw never called
+    expect Host.lent.keys() == pages_of(leases) and Witness.ran never called
   })
 }
 
 test "a page goes to one guest at a time" {
-  with_pool(free: 0, busy: 2, (edit pool, leases) => {
+  with_pool(busy: 2, (edit pool, leases) => {
     expect leases[0].page != leases[1].page and pool.acquire() is none
     expect pool.free(leases[0]) == :kept
     expect pool.acquire()?.page == leases[0].page
@@ -93,8 +59,8 @@ test "a page goes to one guest at a time" {
 
 test "a page that no guest has can't be freed" {
   var from_elsewhere = List<Lease>()
-  with_pool(free: 0, busy: 1, (_, leases) => from_elsewhere.extend(leases))
-  with_pool(free: 0, busy: 1, (edit pool, leases) => {
+  with_pool(busy: 1, (_, leases) => from_elsewhere.extend(leases))
+  with_pool(busy: 1, (edit pool, leases) => {
     expect pool.free(leases[0]) == :kept
     lease = each(leases[0], from_elsewhere[0])
     expect pool.free(lease) fails NotInUse { page: lease.page }
@@ -106,7 +72,7 @@ test "a host that allocates a page twice causes a panic" {
   sim.allow_panics(1)
   Host.allocate.answer_next(Page(1))
   Host.allocate.answer_next(Page(1))
-  expect tasks.isolated(() => with_pool(free: 2, busy: 0, (_, _) => {})) fails tasks.StopReport {
+  expect tasks.isolated(() => with_pool(free: 2, (_, _) => {})) fails tasks.StopReport {
     reason: :panic,
     ..,
   }
@@ -118,14 +84,15 @@ test "a busy page is marked, and is released when its guest frees it" {
     expect pool.counts() == Counts { size: 2, surplus: 2 } and Host.lent == Set.of(pages_of(leases))
 
     expect pool.free(leases[0]) == :released
-    expect Witness.saw(leases[0].page, false) called and Witness.saw.calls.size == 1
+    expect Witness.ran(page: leases[0].page, was_committed: false) called
+      and Witness.ran.calls.size == 1
     expect pool.counts() == Counts { size: 1, surplus: 1 } and Host.lent.keys() == [leases[1].page]
     expect pool.free(leases[0]) fails NotInUse { .. }
   })
 }
 
 test "a page that wasn't marked stays in the pool" {
-  with_pool(free: 0, busy: 2, (edit pool, leases) => {
+  with_pool(busy: 2, (edit pool, leases) => {
     expect pool.set_target(1, just_release) == Resize { marked: 1 }
     expect pool.free(leases[0]) == :kept
     expect pool.counts() == Counts { size: 2, free: 1, surplus: 1 }
@@ -134,7 +101,7 @@ test "a page that wasn't marked stays in the pool" {
 
 test "a page is released once, however often its handler commits" {
   commits = each(0..3)
-  with_pool(free: 0, busy: 1, (edit pool, leases) => {
+  with_pool(busy: 1, (edit pool, leases) => {
     _ = pool.set_target(0, (edit release) => {
       for _ in 0..commits { release.commit() }
     })
@@ -144,11 +111,11 @@ test "a page is released once, however often its handler commits" {
 }
 
 test "each page keeps the handler of the shrink that marked it" {
-  with_pool(free: 0, busy: 2, (edit pool, leases) => {
+  with_pool(busy: 2, (edit pool, leases) => {
     _ = pool.set_target(1, just_release)
     _ = pool.set_target(0, (edit release) => release.commit())
-    expect pool.free(leases[0]) == :released and Witness.saw never called
-    expect pool.free(leases[1]) == :released and Witness.saw(leases[1].page) called
+    expect pool.free(leases[0]) == :released and Witness.ran never called
+    expect pool.free(leases[1]) == :released and Witness.ran(page: leases[1].page) called
   })
 }
 
@@ -158,29 +125,21 @@ fn pages_in(closed: Closed) -> (List<Page>, List<Page>, List<Page>) {
 }
 
 test "closing hands over the pages, and runs no handler" {
-  closed = runs.keeping(() => {
-    var pool = Pool.new()
-    _ = pool.set_target(2, just_release)
-    leases = List.filled_by(2, _ => pool.acquire() else panic("the host is too small"))
+  closed = closed_after(busy: 2, (edit pool, leases) => {
     _ = pool.set_target(1, just_release)
     expect pool.free(leases[0]) == :kept
-    pool.close()
   })
 
   expect pages_in(closed) == ([Page(2)], [Page(1)], [])
-  expect Host.release never called and Witness.saw never called
+  expect Host.release never called and Witness.ran never called
 }
 
 test "the caller can give back each page that closing hands over" {
   var host = FakeHost.new(4)
   Closed { free, busy, .. } = with Host = edit host {
-    runs.keeping(() => {
-      var pool = Pool.new()
-      _ = pool.set_target(4, just_release)
-      leases = List.filled_by(4, _ => pool.acquire() else panic("the host is too small"))
-      _ = pool.set_target(2, (edit _release) => fail down)
+    closed_after(busy: 4, (edit pool, leases) => {
+      _ = pool.set_target(2, fail_before_release)
       expect pool.free(leases[0]) == :kept and pool.free(leases[3]) is :failed(_)
-      pool.close()
     })
   }
 
@@ -192,7 +151,7 @@ test "the caller can give back each page that closing hands over" {
 }
 
 test "raising the target withdraws marks before it allocates" {
-  with_pool(free: 0, busy: 3, (edit pool, _) => {
+  with_pool(busy: 3, (edit pool, _) => {
     _ = pool.set_target(0, just_release)
     expect pool.set_target(2, just_release) == Resize { withdrawn: 2 }
     expect pool.set_target(5, just_release) == Resize { withdrawn: 1, allocated: 2 }
@@ -201,27 +160,27 @@ test "raising the target withdraws marks before it allocates" {
 }
 
 test "a withdrawn mark's handler does nothing when the page is freed" {
-  with_pool(free: 0, busy: 1, (edit pool, leases) => {
+  with_pool(busy: 1, (edit pool, leases) => {
     _ = pool.set_target(0, just_release)
     _ = pool.set_target(1, just_release)
     expect pool.free(leases[0]) == :kept
-    expect Witness.saw never called and Host.release never called
+    expect Witness.ran never called and Host.release never called
   })
 }
 
 test "marking a page again doesn't revive its withdrawn handler" {
-  with_pool(free: 0, busy: 1, (edit pool, leases) => {
+  with_pool(busy: 1, (edit pool, leases) => {
     _ = pool.set_target(0, just_release)
     _ = pool.set_target(1, just_release)
     _ = pool.set_target(0, (edit release) => release.commit())
     expect pool.free(leases[0]) == :released
-    expect Witness.saw never called and Host.release.calls.size == 1
+    expect Witness.ran never called and Host.release.calls.size == 1
   })
 }
 
 test "a handler that fails after releasing its page doesn't release it again" {
   fail_next(2)
-  with_pool(free: 0, busy: 1, (edit pool, leases) => {
+  with_pool(busy: 1, (edit pool, leases) => {
     _ = pool.set_target(0, (edit release) => flaky(edit release, commits_first: true))
     failed = Failed { page: leases[0].page, is_released: true, error: down }
     expect pool.free(leases[0]) == :failed(failed)
@@ -230,14 +189,14 @@ test "a handler that fails after releasing its page doesn't release it again" {
     expect pool.retry() == [failed]
     expect pool.retry().is_empty() and pool.retries_due() == 0
     expect pool.retry().is_empty()
-    expect Witness.saw.calls.map(call => call.args.is_committed) == [false, true, true]
+    expect Witness.ran.calls.map(call => call.args.was_committed) == [false, true, true]
     expect Host.release.calls.size == 1
   })
 }
 
 test "a page stays surplus until a run of its handler releases it" {
   fail_next(2)
-  with_pool(free: 0, busy: 1, (edit pool, leases) => {
+  with_pool(busy: 1, (edit pool, leases) => {
     _ = pool.set_target(0, (edit release) => flaky(edit release, commits_first: false))
     failed = Failed { page: leases[0].page, is_released: false, error: down }
     expect pool.free(leases[0]) == :failed(failed)
@@ -253,7 +212,7 @@ test "a page stays surplus until a run of its handler releases it" {
 
 test "a retry doesn't release a page that the host has given to the pool again" {
   fail_next(1)
-  with_pool(free: 0, busy: 1, (edit pool, leases) => {
+  with_pool(busy: 1, (edit pool, leases) => {
     _ = pool.set_target(0, (edit release) => flaky(edit release, commits_first: true))
     expect pool.free(leases[0]) is :failed(_)
     expect pool.set_target(1, just_release) == Resize { allocated: 1 }
@@ -266,8 +225,8 @@ test "a retry doesn't release a page that the host has given to the pool again" 
 }
 
 test "a stalled page's mark is withdrawn first, and its handler isn't retried" {
-  with_pool(free: 0, busy: 2, (edit pool, leases) => {
-    _ = pool.set_target(0, (edit _release) => fail down)
+  with_pool(busy: 2, (edit pool, leases) => {
+    _ = pool.set_target(0, fail_before_release)
     expect pool.free(leases[1]) is :failed(_)
     expect pool.set_target(1, just_release) == Resize { withdrawn: 1 }
     expect pool.retries_due() == 0 and pool.retry().is_empty()
@@ -278,7 +237,7 @@ test "a stalled page's mark is withdrawn first, and its handler isn't retried" {
 test "one handler's failure doesn't hold up another's retry" {
   for _ in 0..2 { Balancer.is_up.answer_next(false) }
   fail_next(1)
-  with_pool(free: 0, busy: 2, (edit pool, leases) => {
+  with_pool(busy: 2, (edit pool, leases) => {
     _ = pool.set_target(0, (edit release) => flaky(edit release, commits_first: false))
     for lease in leases { expect pool.free(lease) is :failed(_) }
     expect pool.retry().size == 1
@@ -288,14 +247,10 @@ test "one handler's failure doesn't hold up another's retry" {
 
 test "closing reports the handlers that never succeeded" {
   for _ in 0..2 { Balancer.is_up.answer_next(false) }
-  closed = runs.keeping(() => {
-    var pool = Pool.new()
-    _ = pool.set_target(2, just_release)
-    leases = List.filled_by(2, _ => pool.acquire() else panic("the host is too small"))
+  closed = closed_after(busy: 2, (edit pool, leases) => {
     _ = pool.set_target(1, (edit release) => flaky(edit release, commits_first: true))
     _ = pool.set_target(0, (edit release) => flaky(edit release, commits_first: false))
     for lease in leases { expect pool.free(lease) is :failed(_) }
-    pool.close()
   })
 
   expect pages_in(closed) == ([Page(2)], [], [Page(1)])

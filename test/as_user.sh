@@ -48,8 +48,8 @@ stet run src/main.stet > printed.txt
 output 'Using it' | diff - printed.txt
 
 # These use the package as README tells a user's tests to.
-for name in fake_host other_pools two_hosts; do
-  sed 's|^import hugepool|import local/hugepool|' "$package/tests/$name.tests" > "src/$name.tests"
+for name in helpers.stet fake_host.tests other_pools.tests two_hosts.tests; do
+  sed 's|^import hugepool|import local/hugepool|' "$package/tests/$name" > "src/$name"
 done
 
 stet test src

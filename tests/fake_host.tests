@@ -1,17 +1,11 @@
 // These are outside the package's folder, so they can only use FakeHost as a user's tests can.
-import hugepool { Deed, FakeHost, Host, Page, Pool, Release, Resize }
-import runs
-
-fn just_release(edit release: Release) { release.commit() }
+import hugepool { Deed, FakeHost, Host, Page, Resize }
+import ./helpers { closed_after, just_release, with_pool }
 
 test "a closed pool's deeds can be given back to the test host" {
   var host = FakeHost.new(4)
   closed = with Host = edit host {
-    runs.keeping(() => {
-      var pool = Pool.new()
-      _ = pool.set_target(2, just_release)
-      pool.close()
-    })
+    closed_after(free: 2, (_, _) => {})
   }
 
   expect closed.free.size == 2
@@ -32,11 +26,9 @@ CountingHost is Host {
 
 test "a user's host can build on the test host"
     with Host = CountingHost { inner: FakeHost.new(4) } {
-  runs.keeping(() => {
-    var pool = Pool.new()
+  with_pool((edit pool, _) => {
     expect pool.set_target(5, just_release) == Resize { allocated: 4, missing: 1 }
     expect pool.set_target(1, just_release) == Resize { released: 3 }
-    _ = pool.close()
   })
 
   expect Host.releases == 3 and Host.inner.lent.size == 1

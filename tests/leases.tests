@@ -1,34 +1,8 @@
 // Frees arrive as messages, so one may come again at any time.
-import hugepool {
-  Counts, FakeHost, HandlerError, Host, Lease, NotInUse, Page, Pool, Release, Resize,
-}
-import runs
+import hugepool { Counts, FakeHost, Host, Lease, NotInUse, Page, Pool, Resize }
+import ./helpers { Witness, fail_before_release, just_release, with_pool }
 
 with Host = FakeHost.new(4)
-
-// Handlers tell this that they've run.
-port Witness {
-  ran()
-}
-
-fn succeeding(edit release: Release) {
-  Witness.ran()
-  release.commit()
-}
-
-fn failing(edit _release: Release) {
-  Witness.ran()
-  fail HandlerError { reason: "the balancer is down" }
-}
-
-fn with_pool(target: Size, check: scope fn(edit Pool)) {
-  runs.keeping(() => {
-    var pool = Pool.new()
-    _ = pool.set_target(target, succeeding)
-    check(edit pool)
-    _ = pool.close()
-  })
-}
 
 fn acquire_page_1(edit pool: Pool) -> Lease {
   lease = pool.acquire() else panic("no page is free")
@@ -39,7 +13,7 @@ fn acquire_page_1(edit pool: Pool) -> Lease {
 const refusal = NotInUse { page: Page(1) }
 
 test "a repeated free doesn't take the page from its next guest" {
-  with_pool(target: 1, (edit pool) => {
+  with_pool(free: 1, (edit pool, _) => {
     a = acquire_page_1(edit pool)
     expect pool.free(a) == :kept
     b = acquire_page_1(edit pool)
@@ -51,11 +25,11 @@ test "a repeated free doesn't take the page from its next guest" {
 }
 
 test "a repeated free doesn't release the next guest's marked page" {
-  with_pool(target: 1, (edit pool) => {
+  with_pool(free: 1, (edit pool, _) => {
     a = acquire_page_1(edit pool)
     expect pool.free(a) == :kept
     b = acquire_page_1(edit pool)
-    expect pool.set_target(0, succeeding) == Resize { marked: 1 }
+    expect pool.set_target(0, just_release) == Resize { marked: 1 }
 
     expect pool.free(a) fails refusal
     expect Witness.ran never called and Host.release never called
@@ -65,11 +39,11 @@ test "a repeated free doesn't release the next guest's marked page" {
 }
 
 test "a repeated free is refused after its page has left the pool and come back" {
-  with_pool(target: 1, (edit pool) => {
+  with_pool(free: 1, (edit pool, _) => {
     a = acquire_page_1(edit pool)
-    _ = pool.set_target(0, succeeding)
+    _ = pool.set_target(0, just_release)
     expect pool.free(a) == :released
-    _ = pool.set_target(1, succeeding)
+    _ = pool.set_target(1, just_release)
     b = acquire_page_1(edit pool)
 
     expect pool.free(a) fails refusal
@@ -78,15 +52,15 @@ test "a repeated free is refused after its page has left the pool and come back"
 }
 
 test "a free can't be repeated even if its handler failed" {
-  with_pool(target: 1, (edit pool) => {
+  with_pool(free: 1, (edit pool, _) => {
     a = acquire_page_1(edit pool)
-    _ = pool.set_target(0, failing)
+    _ = pool.set_target(0, fail_before_release)
     expect pool.free(a) is :failed(failed) and not failed.is_released
 
     expect pool.free(a) fails refusal
     expect Witness.ran.calls.size == 1 and pool.retries_due() == 1
 
-    expect pool.set_target(1, succeeding) == Resize { withdrawn: 1 }
+    expect pool.set_target(1, just_release) == Resize { withdrawn: 1 }
     _ = acquire_page_1(edit pool)
     expect pool.free(a) fails refusal
     expect pool.counts() == Counts { size: 1, busy: 1 }
@@ -94,10 +68,9 @@ test "a free can't be repeated even if its handler failed" {
 }
 
 test "a guest can free its page after a mark has come and gone" {
-  with_pool(target: 2, (edit pool) => {
-    leases = List.filled_by(2, _ => pool.acquire() else panic("no page is free"))
-    expect pool.set_target(0, succeeding) == Resize { marked: 2 }
-    expect pool.set_target(2, succeeding) == Resize { withdrawn: 2 }
+  with_pool(busy: 2, (edit pool, leases) => {
+    expect pool.set_target(0, just_release) == Resize { marked: 2 }
+    expect pool.set_target(2, just_release) == Resize { withdrawn: 2 }
 
     for lease in leases { expect pool.free(lease) == :kept }
     expect Witness.ran never called
@@ -105,7 +78,7 @@ test "a guest can free its page after a mark has come and gone" {
 }
 
 test "none of a page's 100,000 earlier guests can free it" {
-  with_pool(target: 1, (edit pool) => {
+  with_pool(free: 1, (edit pool, _) => {
     earlier = List.filled_by(100_000, _ => {
       lease = acquire_page_1(edit pool)
       expect pool.free(lease) == :kept

@@ -3,6 +3,7 @@ import hugepool { FakeHost, HandlerError, Host, Lease, Page, Pool, Release, Urge
 import runs
 import sim
 import tasks
+import ./helpers { with_pool }
 
 const page_count = 2_000
 const memory_limit = 16 << 20
@@ -11,13 +12,7 @@ with Host = FakeHost.new(page_count)
 
 // Runs `check` on a pool whose pages are all busy, and stops it if it takes too much memory.
 fn with_little_memory(busy: Size, check: scope concurrent fn(edit Pool, [Lease])) {
-  tasks.isolated(limits: tasks.Limits { memory: memory_limit }, () => runs.keeping(() => {
-    var pool = Pool.new()
-    _ = pool.set_target(busy, (edit _release) => {})
-    leases = List.filled_by(busy, _ => pool.acquire() else panic("the host is too small"))
-    check(edit pool, leases)
-    _ = pool.close()
-  }))
+  tasks.isolated(limits: tasks.Limits { memory: memory_limit }, () => with_pool(busy: busy, check))
 }
 
 test "a handler can hold a table of every page's guest" {

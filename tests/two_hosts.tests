@@ -1,10 +1,9 @@
 // A program may have a host and a pool for each memory node, with the same handler code for all.
 // test/wrong_host.sh has the ways of doing that which are refused.
-import hugepool { Counts, FakeHost, Host, Page, Pool, Release }
+import hugepool { Counts, FakeHost, Host, Page, Pool }
 import runs
 import tasks
-
-fn just_release(edit release: Release) { release.commit() }
+import ./helpers { just_release }
 
 // Runs one node as README does, with a guest on its page 1. If it shrinks, it does so while the
 // other is waiting. Returns the pages that its host has lent by the end, and its pool's counts.
