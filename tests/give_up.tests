@@ -1,99 +1,66 @@
 // Giving up on handlers that keep failing.
-import hugepool {
-  Closed, Counts, Failed, FakeHost, GivenUp, HandlerError, Host, Lease, Page, Pool, Release, Resize,
+import hugepool { Counts, Failed, FakeHost, GivenUp, Host, Lease, Page, Pool, Resize }
+import ./helpers {
+  Witness, closed_after, down, fail_after_release, fail_before_release, just_release, pages_of,
+  with_pool,
 }
-import runs
 
 with Host = FakeHost.new(8)
-
-// Handlers tell this that they've run.
-port Witness {
-  ran(name: Text, page: Page)
-}
 
 // The name and the page of each run so far.
 fn runs_so_far() -> List<(Text, Page)> {
   Witness.ran.calls.map(call => (call.args.name, call.args.page))
 }
 
-const down = HandlerError { reason: "the balancer has been shut down" }
-
-fn fails_early(edit release: Release) {
-  Witness.ran("early", release.page)
-  fail down
-}
-
-fn fails_late(edit release: Release) {
-  Witness.ran("late", release.page)
-  release.commit()
-  fail down
-}
-
-fn succeeds_at_once(edit release: Release) {
-  Witness.ran("success", release.page)
-  release.commit()
-}
-
-// Runs `check` on a pool whose pages are all busy, gives it their leases, and closes the pool.
-fn with_full_pool(size: Size, check: scope fn(edit Pool, [Lease])) -> Closed {
-  runs.keeping(() => {
-    var pool = Pool.new()
-    _ = pool.set_target(size, fails_early)
-    guests = List.filled_by(size, _ => pool.acquire() else panic("the host is too small"))
-    check(edit pool, guests)
-    pool.close()
-  })
-}
-
 fn marked(pool: Pool, guests: [Lease]) -> List<Lease> {
   guests.filter(lease => pool.surplus_pages().has(lease.page))
 }
 
-test "giving up on a handler that failed late lets its release stand" {
-  closed = with_full_pool(3, (edit pool, guests) => {
-    _ = pool.set_target(2, fails_late)
+test "giving up on an unfinished handler lets its release stand" {
+  closed = closed_after(busy: 3, (edit pool, guests) => {
+    _ = pool.set_target(2, fail_after_release)
     x = marked(pool, guests)[0]
     expect pool.free(x) is :failed(_)
 
     expect pool.give_up([x.page]) == GivenUp { dropped: 1 }
     expect pool.counts() == Counts { size: 2, busy: 2 } and pool.target() == 2
     expect pool.retries_due() == 0 and pool.retry().is_empty()
-    expect runs_so_far() == [("late", x.page)]
+    expect runs_so_far() == [("unfinished", x.page)]
     expect Host.release.calls.size == 1 and not Host.lent.has(x.page)
   })
 
   expect closed.unfinished.is_empty()
 }
 
-// Has the only page's handler fail late. The host then lends that page again, and its new guest's
-// lease is returned.
-fn fail_late_and_lend_again(edit pool: Pool, guest: Lease) -> Lease {
-  _ = pool.set_target(0, fails_late)
+// Leaves the only page's handler unfinished. The host then lends that page again, and its new
+// guest's lease is returned.
+fn leave_unfinished_and_lend_again(edit pool: Pool, guest: Lease) -> Lease {
+  _ = pool.set_target(0, fail_after_release)
   expect pool.free(guest) is :failed(_)
-  expect pool.set_target(1, fails_late) == Resize { allocated: 1 }
+  expect pool.set_target(1, fail_after_release) == Resize { allocated: 1 }
   next_guest = pool.acquire() else panic("a page is free")
   expect next_guest.page == guest.page
   next_guest
 }
 
 test "giving up on a page leaves its new guest, and a mark whose handler hasn't run" {
-  _ = with_full_pool(1, (edit pool, guests) => {
-    x = fail_late_and_lend_again(edit pool, guests[0])
-    _ = pool.set_target(0, fails_early)
+  with_pool(busy: 1, (edit pool, guests) => {
+    x = leave_unfinished_and_lend_again(edit pool, guests[0])
+    _ = pool.set_target(0, fail_before_release)
 
     expect pool.give_up([x.page]) == GivenUp { dropped: 1 }
     expect pool.surplus_pages() == [x.page] and pool.target() == 0
     expect pool.free(x) is :failed(_) and pool.retry().size == 1
-    expect runs_so_far() == [("late", x.page), ("early", x.page), ("early", x.page)]
+    expect runs_so_far() == [("unfinished", x.page), ("stalled", x.page), ("stalled", x.page)]
   })
 }
 
-test "giving up drops each late handler of a page, and no other page's" {
-  closed = with_full_pool(3, (edit pool, guests) => {
-    _ = pool.set_target(0, fails_late)
+test "giving up drops each unfinished handler of a page, and no other page's" {
+  closed = closed_after(busy: 3, (edit pool, guests) => {
+    _ = pool.set_target(0, fail_after_release)
     for lease in guests { expect pool.free(lease) is :failed(_) }
-    _ = pool.set_target(1, fails_late)
-    x = fail_late_and_lend_again(edit pool, pool.acquire() else panic("a page is free"))
+    _ = pool.set_target(1, fail_after_release)
+    x = leave_unfinished_and_lend_again(edit pool, pool.acquire() else panic("a page is free"))
 
     expect x.page == Page(1) and pool.retries_due() == 4
     expect pool.give_up([x.page]) == GivenUp { dropped: 2 }
@@ -102,23 +69,23 @@ test "giving up drops each late handler of a page, and no other page's" {
   expect closed.unfinished == [Page(3), Page(2)]
 }
 
-test "giving up on a handler that failed early withdraws its mark" {
-  _ = with_full_pool(3, (edit pool, guests) => {
-    _ = pool.set_target(2, fails_early)
+test "giving up on a stalled page withdraws its mark" {
+  with_pool(busy: 3, (edit pool, guests) => {
+    _ = pool.set_target(2, fail_before_release)
     x = marked(pool, guests)[0]
     expect pool.free(x) is :failed(_)
 
     expect pool.give_up([x.page]) == GivenUp { dropped: 1, withdrawn: 1 }
     expect pool.target() == 3 and pool.counts() == Counts { size: 3, free: 1, busy: 2 }
     expect pool.retries_due() == 0 and pool.total_reduction == 1 and pool.total_released == 0
-    expect pool.retry().is_empty() and runs_so_far() == [("early", x.page)]
+    expect pool.retry().is_empty() and runs_so_far() == [("stalled", x.page)]
     expect pool.acquire()?.page == x.page and Host.release never called
   })
 }
 
 test "giving up ignores a page with no retry due, and one that's named again" {
-  _ = with_full_pool(4, (edit pool, guests) => {
-    _ = pool.set_target(1, fails_early)
+  with_pool(busy: 4, (edit pool, guests) => {
+    _ = pool.set_target(1, fail_before_release)
     [x, y, z] = marked(pool, guests) else panic("three pages are marked")
     expect pool.free(x) is :failed(_) and pool.free(y) is :failed(_)
 
@@ -126,42 +93,42 @@ test "giving up ignores a page with no retry due, and one that's named again" {
     expect pool.target() == 2 and pool.counts() == Counts { size: 4, free: 1, busy: 1, surplus: 2 }
     expect Set.of(pool.surplus_pages()) == Set.of([y.page, z.page])
     expect pool.retry().size == 1
-    expect runs_so_far() == [("early", x.page), ("early", y.page), ("early", y.page)]
+    expect runs_so_far() == [("stalled", x.page), ("stalled", y.page), ("stalled", y.page)]
     expect pool.give_up([x.page]) == GivenUp {} and pool.give_up([]) == GivenUp {}
   })
 }
 
 test "giving up drops the handlers from each time that the host lent a page" {
-  _ = with_full_pool(1, (edit pool, guests) => {
-    x = fail_late_and_lend_again(edit pool, guests[0])
-    _ = pool.set_target(0, fails_early)
+  with_pool(busy: 1, (edit pool, guests) => {
+    x = leave_unfinished_and_lend_again(edit pool, guests[0])
+    _ = pool.set_target(0, fail_before_release)
     expect pool.free(x) is :failed(_) and pool.retries_due() == 2
 
     expect pool.give_up([x.page]) == GivenUp { dropped: 2, withdrawn: 1 }
-    expect pool.set_target(0, fails_early) == Resize { released: 1 }
-    expect runs_so_far() == [("late", x.page), ("early", x.page)]
+    expect pool.set_target(0, fail_before_release) == Resize { released: 1 }
+    expect runs_so_far() == [("unfinished", x.page), ("stalled", x.page)]
     expect pool.total_reduction == 3 and pool.total_released == 2
   })
 }
 
-// Lowers the target by `count`, and frees the pages that this marks. Their handlers fail early.
+// Lowers the target by `count`, and frees the pages that this marks, which are left stalled.
 fn stall(edit pool: Pool, guests: [Lease], count: Size) -> List<Page> {
-  _ = pool.set_target(pool.target() - count, fails_early)
+  _ = pool.set_target(pool.target() - count, fail_before_release)
   leases = marked(pool, guests)
   for lease in leases { expect pool.free(lease) is :failed(_) }
-  leases.map(lease => lease.page)
+  pages_of(leases)
 }
 
 test "urgent marks take the first pages that are given up, in order, and the rest become free" {
-  _ = with_full_pool(6, (edit pool, guests) => {
+  with_pool(busy: 6, (edit pool, guests) => {
     [x, y, z] = stall(edit pool, guests, 3) else panic("three pages are stalled")
-    _ = pool.set_target(2, fails_early)
-    _ = pool.set_target(1, succeeds_at_once, :urgent)
-    _ = pool.set_target(0, fails_late, :urgent)
+    _ = pool.set_target(2, fail_before_release)
+    _ = pool.set_target(1, just_release, :urgent)
+    _ = pool.set_target(0, fail_after_release, :urgent)
 
     failures = [Failed { page: x, is_released: true, error: down }]
     expect pool.give_up([y, x, z]) == GivenUp { dropped: 3, withdrawn: 3, released: 2, failures }
-    expect runs_so_far()[3..] == [("success", y), ("late", x)]
+    expect runs_so_far()[3..] == [("success", y), ("unfinished", x)]
     expect pool.target() == 3 and pool.counts() == Counts { size: 4, free: 1, busy: 2, surplus: 1 }
     expect pool.urgent_waiting() == 0 and pool.retry() == failures
     expect pool.total_reduction == 6 and pool.total_released == 2
@@ -171,10 +138,10 @@ test "urgent marks take the first pages that are given up, in order, and the res
 
 test "a page that's named twice takes one urgent mark, whose handler stays due if it fails" {
   is_released = each(false, true)
-  _ = with_full_pool(3, (edit pool, guests) => {
+  with_pool(busy: 3, (edit pool, guests) => {
     x = stall(edit pool, guests, 1)[0]
     _ = pool.set_target(0, (edit release) => {
-      if is_released { fails_late(edit release) } else { fails_early(edit release) }
+      if is_released { fail_after_release(edit release) } else { fail_before_release(edit release) }
     }, :urgent)
 
     failures = [Failed { page: x, is_released, error: down }]
@@ -185,19 +152,19 @@ test "a page that's named twice takes one urgent mark, whose handler stays due i
   })
 }
 
-test "giving up on a handler that failed late moves no urgent mark" {
-  _ = with_full_pool(2, (edit pool, guests) => {
-    _ = pool.set_target(0, fails_late, :urgent)
+test "giving up on an unfinished handler moves no urgent mark" {
+  with_pool(busy: 2, (edit pool, guests) => {
+    _ = pool.set_target(0, fail_after_release, :urgent)
     expect pool.free(guests[0]) is :failed(_)
 
-    expect pool.give_up(guests.map(lease => lease.page)) == GivenUp { dropped: 1 }
+    expect pool.give_up(pages_of(guests)) == GivenUp { dropped: 1 }
     expect pool.urgent_waiting() == 1 and Witness.ran.calls.size == 1
   })
 }
 
 test "giving up again and again on a broken handler undoes the whole of its urgent shrink" {
-  _ = with_full_pool(3, (edit pool, guests) => {
-    _ = pool.set_target(0, fails_early, :urgent)
+  with_pool(busy: 3, (edit pool, guests) => {
+    _ = pool.set_target(0, fail_before_release, :urgent)
     expect pool.free(guests[0]) is :failed(_)
     for _ in 0..3 { expect pool.give_up([guests[0].page]).withdrawn == 1 }
     expect pool.counts() == Counts { size: 3, free: 1, busy: 2 } and pool.retries_due() == 0

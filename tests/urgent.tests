@@ -1,61 +1,27 @@
 // Urgent shrinks and hurrying.
 import hugepool {
-  Counts, Failed, FakeHost, Freed, HandlerError, Host, Hurried, Lease, NotInUse, Page, Pool,
-  Release, Resize,
+  Counts, Failed, FakeHost, Freed, Host, Hurried, Lease, NotInUse, Page, Pool, Release, Resize,
 }
-import runs
+import ./helpers {
+  Balancer, Witness, closed_after, down, fail_before_release, flaky, pages_of, release_as,
+  with_pool,
+}
 
 with Host = FakeHost.new(8)
 
-// Handlers tell this that they've run.
-port Witness {
-  ran(name: Text, page: Page)
-}
+fn p(edit release: Release) { release_as("P", edit release) }
 
-fn succeeding(edit release: Release, name: Str) {
-  Witness.ran(name, release.page)
-  release.commit()
-}
+fn q(edit release: Release) { release_as("Q", edit release) }
 
-fn p(edit release: Release) { succeeding(edit release, "P") }
+fn r(edit release: Release) { release_as("R", edit release) }
 
-fn q(edit release: Release) { succeeding(edit release, "Q") }
-
-fn r(edit release: Release) { succeeding(edit release, "R") }
-
-const down = HandlerError { reason: "the balancer is down" }
-
-fn failing(edit release: Release) {
-  Witness.ran("failing", release.page)
-  fail down
-}
-
-fn failing_once_after_release(edit release: Release) {
+fn fail_once_after_release(edit release: Release) {
   is_retry = release.is_committed()
-  succeeding(edit release, "failing once")
+  release_as("failing once", edit release)
   if not is_retry { fail down }
 }
 
-port Balancer {
-  is_up() -> Bool
-}
-
-fn asking_first(edit release: Release) {
-  Witness.ran("asking first", release.page)
-  if not Balancer.is_up() { fail down }
-  release.commit()
-}
-
-// Runs `check` on a pool whose pages are all busy, and gives it their leases.
-fn with_full_pool(size: Size, check: scope fn(edit Pool, edit List<Lease>)) {
-  runs.keeping(() => {
-    var pool = Pool.new()
-    _ = pool.set_target(size, p)
-    var guests = List.filled_by(size, _ => pool.acquire() else panic("the host is too small"))
-    check(edit pool, edit guests)
-    _ = pool.close()
-  })
-}
+fn asking_first(edit release: Release) { flaky(edit release, commits_first: false) }
 
 // Picks a guest whose page isn't listed as surplus, and takes it off the list.
 fn unmarked(pool: Pool, edit guests: List<Lease>) -> Lease {
@@ -75,7 +41,7 @@ fn free_unmarked(edit pool: Pool, edit guests: List<Lease>) -> Freed {
 }
 
 test "an urgent shrink releases free pages first, and only its own marks are urgent" {
-  with_full_pool(5, (edit pool, edit guests) => {
+  with_pool(busy: 5, (edit pool, guests) => {
     expect pool.set_target(4, p) == Resize { marked: 1 }
     expect pool.free(guests[0]) == :kept
     expect pool.set_target(1, q, :urgent) == Resize { released: 1, marked: 2 }
@@ -85,7 +51,7 @@ test "an urgent shrink releases free pages first, and only its own marks are urg
 }
 
 test "urgency makes no difference unless the target is lowered" {
-  with_full_pool(3, (edit pool, edit guests) => {
+  with_pool(busy: 3, (edit pool, guests) => {
     _ = pool.set_target(1, p)
     expect pool.set_target(1, q, :urgent) == Resize {}
     expect pool.set_target(2, q, :urgent) == Resize { withdrawn: 1 }
@@ -95,7 +61,7 @@ test "urgency makes no difference unless the target is lowered" {
 }
 
 test "a raise withdraws ordinary marks, and then those that became urgent last" {
-  with_full_pool(4, (edit pool, edit _guests) => {
+  with_pool(busy: 4, (edit pool, _) => {
     _ = pool.set_target(3, p)
     ordinary = pool.surplus_pages()
     _ = pool.set_target(2, q, :urgent)
@@ -109,13 +75,9 @@ test "a raise withdraws ordinary marks, and then those that became urgent last" 
 }
 
 test "closing treats both kinds of mark alike" {
-  closed = runs.keeping(() => {
-    var pool = Pool.new()
-    _ = pool.set_target(3, p)
-    for _ in 0..3 { expect pool.acquire() is not none }
+  closed = closed_after(busy: 3, (edit pool, _) => {
     _ = pool.set_target(2, p)
     _ = pool.set_target(1, q, :urgent)
-    pool.close()
   })
 
   expect closed.busy.size == 3 and closed.free.is_empty() and closed.unfinished.is_empty()
@@ -123,7 +85,8 @@ test "closing treats both kinds of mark alike" {
 }
 
 test "an urgent shrink takes the first pages to be freed" {
-  with_full_pool(4, (edit pool, edit guests) => {
+  with_pool(busy: 4, (edit pool, leases) => {
+    var guests = copy leases
     expect pool.set_target(2, p, :urgent) == Resize { marked: 2 } and pool.urgent_waiting() == 2
 
     for lease in [unmarked(pool, edit guests), unmarked(pool, edit guests)] {
@@ -139,7 +102,8 @@ test "an urgent shrink takes the first pages to be freed" {
 }
 
 test "urgent marks move in order, and only to an unmarked page whose free is accepted" {
-  with_full_pool(5, (edit pool, edit guests) => {
+  with_pool(busy: 5, (edit pool, leases) => {
+    var guests = copy leases
     _ = pool.set_target(4, p)
     with_p = guest_of(pool.surplus_pages()[0], edit guests)
     _ = pool.set_target(3, q, :urgent)
@@ -159,7 +123,8 @@ test "urgent marks move in order, and only to an unmarked page whose free is acc
 }
 
 test "a page with an urgent mark of its own uses that one, and the others keep their order" {
-  with_full_pool(5, (edit pool, edit guests) => {
+  with_pool(busy: 5, (edit pool, leases) => {
+    var guests = copy leases
     _ = pool.set_target(4, p, :urgent)
     with_p = pool.surplus_pages()[0]
     _ = pool.set_target(3, q, :urgent)
@@ -173,9 +138,10 @@ test "a page with an urgent mark of its own uses that one, and the others keep t
 }
 
 test "a raise frees no page while an urgent mark is waiting" {
-  with_full_pool(4, (edit pool, edit guests) => {
+  with_pool(busy: 4, (edit pool, leases) => {
+    var guests = copy leases
     _ = pool.set_target(3, p)
-    _ = pool.set_target(1, failing, :urgent)
+    _ = pool.set_target(1, fail_before_release, :urgent)
     lease = unmarked(pool, edit guests)
     expect pool.free(lease) == :failed(Failed { page: lease.page, is_released: false, error: down })
 
@@ -189,7 +155,8 @@ test "a raise frees no page while an urgent mark is waiting" {
 }
 
 test "hurrying moves ordinary marks to free pages, and makes the rest urgent" {
-  with_full_pool(4, (edit pool, edit guests) => {
+  with_pool(busy: 4, (edit pool, leases) => {
+    var guests = copy leases
     _ = pool.set_target(2, p)
     for _ in 0..2 { expect free_unmarked(edit pool, edit guests) == :kept }
     new_guest = pool.acquire() else panic("two pages are free")
@@ -204,7 +171,8 @@ test "hurrying moves ordinary marks to free pages, and makes the rest urgent" {
 
 test "a mark whose handler has run stays on its page" {
   for is_up in [false, true] { Balancer.is_up.answer_next(is_up) }
-  with_full_pool(3, (edit pool, edit guests) => {
+  with_pool(busy: 3, (edit pool, leases) => {
+    var guests = copy leases
     _ = pool.set_target(2, asking_first, :urgent)
     x = unmarked(pool, edit guests)
     expect pool.free(x) == :failed(Failed { page: x.page, is_released: false, error: down })
@@ -221,7 +189,8 @@ test "a mark whose handler has run stays on its page" {
 }
 
 test "hurried marks wait behind those that were already urgent" {
-  with_full_pool(4, (edit pool, edit guests) => {
+  with_pool(busy: 4, (edit pool, leases) => {
+    var guests = copy leases
     _ = pool.set_target(3, p)
     _ = pool.set_target(2, q, :urgent)
     expect pool.hurry() == Hurried { made_urgent: 1 }
@@ -235,8 +204,9 @@ test "hurried marks wait behind those that were already urgent" {
 }
 
 test "a hurry counts pages whose handlers fail after releasing them" {
-  with_full_pool(4, (edit pool, edit guests) => {
-    _ = pool.set_target(2, failing_once_after_release)
+  with_pool(busy: 4, (edit pool, leases) => {
+    var guests = copy leases
+    _ = pool.set_target(2, fail_once_after_release)
     freed = [unmarked(pool, edit guests), unmarked(pool, edit guests)]
     for lease in freed { expect pool.free(lease) == :kept }
 
@@ -248,14 +218,15 @@ test "a hurry counts pages whose handlers fail after releasing them" {
         .sorted_by(failed => failed.page)
 
     expect pool.retry().is_empty() and Host.release.calls.size == 2
-    expect Host.lent == Set.of(guests.map(lease => lease.page))
+    expect Host.lent == Set.of(pages_of(guests))
     expect pool.counts() == Counts { size: 2, busy: 2 }
   })
 }
 
 test "a hurry doesn't count a page whose handler fails first, and goes on to the rest" {
   for is_up in [false, true] { Balancer.is_up.answer_next(is_up) }
-  with_full_pool(4, (edit pool, edit guests) => {
+  with_pool(busy: 4, (edit pool, leases) => {
+    var guests = copy leases
     _ = pool.set_target(2, asking_first)
     for _ in 0..2 { expect free_unmarked(edit pool, edit guests) == :kept }
 
@@ -267,7 +238,8 @@ test "a hurry doesn't count a page whose handler fails first, and goes on to the
 }
 
 test "hurrying doesn't make later shrinks urgent" {
-  with_full_pool(3, (edit pool, edit guests) => {
+  with_pool(busy: 3, (edit pool, leases) => {
+    var guests = copy leases
     expect pool.hurry() == Hurried {}
     _ = pool.set_target(2, p)
     expect pool.urgent_waiting() == 0 and free_unmarked(edit pool, edit guests) == :kept
