@@ -1,33 +1,14 @@
-// Takes a million pages, which is 2 TB of 2 MB ones, through each path of a shrink. Most calls
-// handle one page, so this would run for hours if they took time in proportion to the pool's size.
-import hugepool { Counts, Deed, Failed, HandlerError, Host, Page, Pool, Release, Resize }
-import runs
+// Takes a million pages through each path of a shrink. Most calls handle one page, so this would
+// run for hours if they took time in proportion to the pool's size.
+import hugepool { Counts, Failed, Host, Page, Pool, Release, Resize }
+import /tests/helpers { Witness, closed_after, down }
+import ./support/full_size { CountingHost, NoWitness, free, page_count, verify }
 
-const page_count = 1_000_000
 const quarter = page_count / 4
 const page_bytes = 2 << 20
 
-// Knows pages by their addresses, which start below zero as a kernel's do.
-shared type AddressHost { allocated: Int = 0, lent: Set<Page> = Set() }
-
-AddressHost is Host {
-  fn allocate(edit self) -> Page? {
-    page = Page((@allocated - quarter) * page_bytes)
-    @allocated += 1
-    @lent.add(page)
-    page
-  }
-
-  fn release(edit self, take deed: Deed) {
-    page = deed.page
-    if not @lent.swap_remove(page) { panic("page {page} was released, but wasn't the pool's") }
-  }
-}
-
-const down = HandlerError { reason: "the balancer is down" }
-
 // Half of the pages' handlers release them on their first run, and the others never do.
-fn is_released_early(page: Page) -> Bool { Int(page) / page_bytes % 2 == 0 }
+fn commits_first(page: Page) -> Bool { Int(page) / page_bytes % 2 == 0 }
 
 shared port Balancer = Switch { is_up, turn_on }
 
@@ -38,16 +19,12 @@ fn Switch.is_up(self) -> Bool { @is_on }
 fn Switch.turn_on(edit self) { @is_on = true }
 
 fn handler(edit release: Release) {
-  if is_released_early(release.page) { release.commit() }
+  if commits_first(release.page) { release.commit() }
   if not Balancer.is_up() { fail down }
 }
 
 fn failure_of(page: Page) -> Failed {
-  Failed { page, is_released: is_released_early(page), error: down }
-}
-
-fn verify(is_true: Bool, what: Str) {
-  if not is_true { panic("expected that {what}") }
+  Failed { page, is_released: commits_first(page), error: down }
 }
 
 // Leaves a quarter of the pages with their guests, and releases the rest.
@@ -76,7 +53,7 @@ fn shrink(edit pool: Pool) {
   surplus = pool.surplus_pages().sorted()
   verify(surplus.size == 2 * quarter and lent.has_all(Set.of(surplus)), "marks are listed")
   for page in surplus {
-    freed = pool.free(lease_of[page]) catch e { panic("{e}") }
+    freed = free(edit pool, lease_of[page])
     verify(freed == :failed(failure_of(page)), "each handler fails")
   }
 
@@ -90,13 +67,10 @@ fn shrink(edit pool: Pool) {
 }
 
 fn main() {
-  var host = AddressHost {}
-  closed = with Host = edit host, Balancer = Switch {} {
-    runs.keeping(() => {
-      var pool = Pool.new()
-      shrink(edit pool)
-      pool.close()
-    })
+  // This host knows pages by their addresses, which start below zero as a kernel's do.
+  var host = CountingHost.new(first: -quarter * page_bytes, step: page_bytes)
+  closed = with Host = edit host, Balancer = Switch {}, Witness = NoWitness {} {
+    closed_after((edit pool, _) => shrink(edit pool))
   }
 
   busy = closed.busy.map(deed => deed.page)
