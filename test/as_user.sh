@@ -2,6 +2,7 @@
 # Follows README in a new project that adds the package, as a user's would. There the package has
 # only the grant that README names, and only its public names can be used.
 set -eu
+. test/support/refused.sh
 
 package=$(pwd)
 project=$(mktemp -d)
@@ -62,12 +63,4 @@ test "a page's number is no deed" {
   host.release(Page(1))
 }
 END
-if report=$(stet check src/by_number.tests 2>&1); then
-  echo "The test host accepted a page's number."
-  exit 1
-fi
-
-case $report in
-  *"error: type-mismatch:"*) ;;
-  *) echo "Expected type-mismatch, but got: $report"; exit 1 ;;
-esac
+expect_error type-mismatch "a page's number as a deed" stet check src/by_number.tests

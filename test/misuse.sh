@@ -3,21 +3,14 @@
 # marks, deeds and leases that can't be forged or altered. This checks that the compiler refuses a
 # user's program that tries, and for the right reason.
 set -eu
+. test/support/refused.sh
 
 mkdir -p tmp
 trap 'rm -f tmp/misuse.stet' EXIT
 
 refuses() {
   printf 'import hugepool { Deed, Host, Lease, Page, Pool, Release }\n%s\n' "$2" > tmp/misuse.stet
-  if report=$(stet check tmp/misuse.stet 2>&1); then
-    echo "This was accepted: $2"
-    exit 1
-  fi
-
-  case $report in
-    *"error: $1:"*) ;;
-    *) echo "Expected $1, but got: $report"; exit 1 ;;
-  esac
+  expect_error "$1" "$2" stet check tmp/misuse.stet
 }
 
 refuses not-finished 'pub fn drop() { _ = Pool.new().counts() }'
@@ -40,14 +33,14 @@ refuses not-public 'pub fn forge(page: Page) -> Deed { Deed.new(page) }'
 refuses private-field 'pub fn redirect(edit deed: Deed) { deed.page = Page(1) }'
 refuses unmet-trait 'pub fn twin(deed: Deed) -> Deed { copy deed }'
 
-# A handler could put a host of its own around `commit`, to get hold of the deed.
+# A host is given a real deed, and could try to pass it on twice.
 refuses use-after-move 'pub type Echo {}
 Echo is Host {
   fn allocate(self) -> Page? { none }
   fn release(self, take deed: Deed) { Host.release(deed); Host.release(deed) }
 }'
 
-# Or it could lend its page to a pool of its own, through a host that passes that pool's deed on.
+# A handler could lend its page to a pool of its own, by a host that passes that pool's deed on.
 for passes_on in 'fn release(self, take deed: Deed) { Host.release(deed) }' 'forward release'; do
   refuses not-public "pub type Relender { page: Page }
 Relender is Host {

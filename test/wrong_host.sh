@@ -1,11 +1,14 @@
 #!/bin/sh
 # Checks that a program which could send a page to a host that didn't lend it doesn't compile.
 set -eu
+. test/support/refused.sh
 
 mkdir -p tmp
 trap 'rm -f tmp/wrong_host.stet' EXIT
 status=0
 
+# This doesn't use tests/helpers.stet, whose pools call the host as they're set up. That call could
+# get a program refused, and so hide that the one it's about no longer is.
 prelude='import hugepool { Deed, Handler, HandlerError, Host, Page, Pool, Release }
 import runs
 
@@ -40,13 +43,7 @@ run() {
 
 # Takes a name, the error that's expected, and the program.
 refuses() {
-  if report=$(run "$3"); then
-    echo "This was accepted: $1"
-    status=1
-  elif ! echo "$report" | grep -q "error: $2:"; then
-    echo "Expected $2 for $1, but got: $report"
-    status=1
-  fi
+  expect_error "$2" "$1" run "$3" || status=1
 }
 
 # Takes a name, and a program with a block that's headed SECOND_HOST. It has to be refused if that
