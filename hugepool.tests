@@ -28,6 +28,18 @@ test "the target stops at what the host could give" {
   })
 }
 
+test "a host with no pages leaves every call with nothing to do" with Host = FakeHost.new(0) {
+  closed = closed_after((edit pool, _) => {
+    expect pool.set_target(3, just_release) == Resize { missing: 3 } and pool.target() == 0
+    expect pool.acquire() is none
+    expect pool.hurry() == Hurried {} and pool.retry().is_empty()
+    expect pool.give_up([Page(1)]) == GivenUp {}
+    expect pool.counts() == Counts {}
+  })
+
+  expect pages_in(closed) == ([], [], [])
+}
+
 test "after a raise that fell short, a number above what the pool got is a raise" {
   with_pool((edit pool, _) => {
     // Another pool has two of the host's eight pages, for a while.
@@ -148,6 +160,15 @@ test "raising the target withdraws marks before it allocates" {
   })
 }
 
+test "one raise can withdraw marks, allocate and fall short" with Host = FakeHost.new(3) {
+  with_pool(busy: 2, (edit pool, _) => {
+    expect pool.set_target(0, just_release) == Resize { marked: 2 }
+    expect pool.set_target(5, just_release) == Resize { withdrawn: 2, allocated: 1, missing: 2 }
+    expect pool.target() == 3 and pool.counts() == Counts { size: 3, free: 1, busy: 2 }
+    expect pool.total_reduction == 2 and pool.total_released == 0
+  })
+}
+
 test "a withdrawn mark's handler does nothing when the page is freed" {
   with_pool(busy: 1, (edit pool, leases) => {
     _ = pool.set_target(0, just_release)
@@ -210,6 +231,64 @@ test "a retry doesn't release a page that the host has given to the pool again" 
 
     expect pool.retry().is_empty()
     expect Host.lent.keys() == pages_of(leases) and pool.counts() == Counts { size: 1, surplus: 1 }
+  })
+}
+
+test "a retry doesn't release a page that the host has lent to another pool"
+    with Host = FakeHost.new(1) {
+  fail_next(1)
+  with_pool(busy: 1, (edit first, leases) => {
+    var second = Pool.new()
+    expect second.set_target(1, just_release) == Resize { missing: 1 }
+    _ = first.set_target(0, (edit release) => flaky(edit release, commits_first: true))
+    expect first.free(leases[0])
+      == :failed(Failed { page: Page(1), is_released: true, error: down })
+    expect second.set_target(1, just_release) == Resize { allocated: 1 }
+    expect second.acquire()?.page == Page(1)
+
+    expect first.retry().is_empty() and Witness.ran.calls.size == 2
+    expect Host.release.calls.size == 1 and Host.lent.keys() == [Page(1)]
+    expect second.counts() == Counts { size: 1, busy: 1 }
+    _ = second.close()
+  })
+}
+
+// This never commits, and fails if the part that it isolates panics.
+fn isolate_a_risky_part(edit _release: Release) {
+  is_up = Balancer.is_up()
+  tasks.isolated(() => if not is_up { panic("no balancer") }) catch _ { fail down }
+}
+
+test "a handler that isolates a panic is retried like any other" {
+  sim.allow_panics(1)
+  fail_next(1)
+  with_pool(busy: 1, (edit pool, leases) => {
+    _ = pool.set_target(0, isolate_a_risky_part)
+    expect pool.free(leases[0])
+      == :failed(Failed { page: Page(1), is_released: false, error: down })
+    expect pool.counts() == Counts { size: 1, surplus: 1 } and Host.release never called
+
+    expect pool.retry().is_empty() and pool.counts() == Counts {}
+    expect Host.release.calls.size == 1 and Host.lent.is_empty()
+  })
+}
+
+fn release_and_sleep(edit release: Release) {
+  release.commit()
+  if tasks.sleep(1m) is not :woke { fail down }
+}
+
+test "a deadline that cuts a handler short after its release leaves it due for a retry" {
+  with_pool(busy: 1, (edit pool, leases) => {
+    _ = pool.set_target(0, release_and_sleep)
+    tasks.limit_waits(1s, () => {
+      failed = Failed { page: Page(1), is_released: true, error: down }
+      expect pool.free(leases[0]) == :failed(failed)
+      expect pool.counts() == Counts {} and pool.retries_due() == 1
+      expect pool.retry() == [failed]
+    })
+
+    expect Host.release.calls.size == 1 and Host.lent.is_empty()
   })
 }
 

@@ -99,6 +99,11 @@ fn main() {
   with Host = Node {} { run_node((edit pool) => release_a_page(edit pool, just_release)) }
 }'
 
+needs_one_host "a handler with a host of its own" '
+fn on_freed(edit release: Release) { SECOND_HOST { release.commit() } }
+
+fn main() { with Host = Node {} { with_pool((edit pool) => release_a_page(edit pool, on_freed)) } }'
+
 # These are all of the calls that may take a page from a host, or give one back.
 for call in 'set_target(1, (edit _release) => {})' 'free(lease) catch _ { panic("first free") }' \
   'hurry()' 'retry()' 'give_up([lease.page])'; do

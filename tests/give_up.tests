@@ -1,8 +1,8 @@
 // Giving up on handlers that keep failing.
-import hugepool { Counts, Failed, FakeHost, GivenUp, Host, Lease, Page, Pool, Resize }
+import hugepool { Counts, Failed, FakeHost, GivenUp, Host, Hurried, Lease, Page, Pool, Resize }
 import ./helpers {
-  Witness, closed_after, down, fail_after_release, fail_before_release, just_release, pages_of,
-  with_pool,
+  Balancer, Witness, closed_after, down, fail_after_release, fail_before_release, flaky,
+  just_release, pages_of, with_pool,
 }
 
 with Host = FakeHost.new(8)
@@ -159,6 +159,22 @@ test "giving up on an unfinished handler moves no urgent mark" {
 
     expect pool.give_up(pages_of(guests)) == GivenUp { dropped: 1 }
     expect pool.urgent_waiting() == 1 and Witness.ran.calls.size == 1
+  })
+}
+
+test "giving up on a page that a hurry stalled lets the shrink's other mark release it" {
+  for is_up in [false, true] { Balancer.is_up.answer_next(is_up) }
+  with_pool(busy: 3, (edit pool, guests) => {
+    _ = pool.set_target(1, (edit release) => flaky(edit release, commits_first: false))
+    x = guests.filter(lease => not pool.surplus_pages().has(lease.page))[0]
+    expect pool.free(x) == :kept
+    failures = [Failed { page: x.page, is_released: false, error: down }]
+    expect pool.hurry() == Hurried { made_urgent: 2, failures }
+
+    expect pool.give_up([x.page]) == GivenUp { dropped: 1, withdrawn: 1, released: 1 }
+    expect Host.release.calls.size == 1 and not Host.lent.has(x.page)
+    expect pool.target() == 2 and pool.counts() == Counts { size: 2, busy: 2 }
+    expect pool.total_reduction == 2 and pool.total_released == 1
   })
 }
 

@@ -84,6 +84,32 @@ test "closing treats both kinds of mark alike" {
   expect Host.release never called and Witness.ran never called
 }
 
+test "closing in the middle of an urgent shrink tells a stalled page from an unfinished one" {
+  x = Page(1)
+  y = Page(2)
+  closed = closed_after(busy: 4, (edit pool, leases) => {
+    var guests = copy leases
+    _ = pool.set_target(
+      1,
+      (edit release) => flaky(edit release, commits_first: release.page == x),
+      :urgent,
+    )
+
+    for (page, is_released) in [(x, true), (y, false)] {
+      Balancer.is_up.answer_next(false)
+      expect pool.free(guest_of(page, edit guests))
+        == :failed(Failed { page, is_released, error: down })
+    }
+
+    expect pool.urgent_waiting() == 1
+  })
+
+  expect closed.free.map(deed => deed.page) == [y] and closed.unfinished == [x]
+  expect closed.busy.map(deed => deed.page).sorted() == [Page(3), Page(4)]
+  expect Witness.ran.calls.size == 2
+  expect Host.release.calls.size == 1 and Host.lent == Set.of([y, Page(3), Page(4)])
+}
+
 test "an urgent shrink takes the first pages to be freed" {
   with_pool(busy: 4, (edit pool, leases) => {
     var guests = copy leases
