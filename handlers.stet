@@ -1,4 +1,4 @@
-// The handlers that a pool's jobs are waiting to run. Copying a handler copies all that it has
+// The handlers that a pool's jobs have yet to run. Copying a handler copies all that it has
 // captured, so the jobs of one shrink share a single copy, which is dropped with the last of them.
 
 import ./hugepool { Handler }

@@ -2,6 +2,7 @@
 
 import ./handlers { HandlerId }
 import ./hugepool { Page, Urgency }
+import ./job_maps { add_job, has_job }
 import ./line { Line }
 import ./marks { Job }
 
@@ -42,7 +43,7 @@ internal fn Waiting.remove(edit self, page: Page) -> Job {
   claim result.can_release(page) and (old self).handler_id(page) == result.handler_id
   claim every other: Page { @has(other) == ((old self).has(other) and other != page) }
   claim @size() == (old self).size() - 1 and @is_part_of(old self)
-  claim if (old @ordinary).has(page) { holds(old @ordinary, page, result) }
+  claim if (old @ordinary).has(page) { has_job(old @ordinary, page, result) }
   claim every id: HandlerId {
     @jobs_with(id) == (old self).jobs_with(id) - if id == result.handler_id { 1 } else { 0 }
   }
@@ -65,23 +66,14 @@ internal fn Waiting.drop_empty(take self) {
   urgent.drop_empty()
 }
 
-internal fn add_job(edit jobs: Map<Page, Job>, page: Page, take job: Job) {
-  if jobs.put(page, job) is some(_other) { panic("a page can only have one mark") }
-}
-
-// Whether that very job, with its handler's id and its mark, is kept under this page.
-internal spec fn holds(jobs: Map<Page, Job>, page: Page, job: Job) -> Bool {
-  jobs.has(page) and identical(jobs[page], job)
-}
-
 internal spec fn Waiting.handler_id(self, page: Page) -> HandlerId? {
   @ordinary.get(page)?.handler_id else @urgent.get(page)?.handler_id
 }
 
 // Each of these marks was waiting then, with the same page, handler, urgency and turn.
 internal spec fn Waiting.is_part_of(self, earlier: Waiting) -> Bool {
-  (every page, job in @ordinary { holds(earlier.ordinary, page, job) })
-    and (every page, job in @urgent { holds(earlier.urgent, page, job) })
+  (every page, job in @ordinary { has_job(earlier.ordinary, page, job) })
+    and (every page, job in @urgent { has_job(earlier.urgent, page, job) })
     and @line.is_part_of(earlier.line)
 }
 

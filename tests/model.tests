@@ -22,8 +22,8 @@ table Behavior        | commits: Size | is_failure: Bool {
   commit              | 1             | false
   commit_twice        | 2             | false
   forget              | 0             | false
-  fail_without_commit | 0             | true
-  fail_after_commit   | 1             | true
+  fail_before_release | 0             | true
+  fail_after_release  | 1             | true
 }
 
 // The handlers that one step runs take turns at these, so that some fail while others succeed.
@@ -80,27 +80,27 @@ type Model {
   group_size: Size,
   free: List<Page> = [],
   busy: List<Page> = [],
-  marked: List<Stored> = [],
+  waiting: List<Stored> = [],
   urgent_since: Map<Page, Int> = Map(),  // The step in which each waiting urgent mark became so.
-  stalled: List<Stored> = [],
-  unfinished: List<Stored> = [],
-  leases: Map<Page, Lease> = Map(),  // The ones that guests haven't freed yet.
+  stalled: List<Stored> = [],            // Handlers that failed before their release.
+  unfinished: List<Stored> = [],         // Handlers that failed after it.
+  leases: Map<Page, Lease> = Map(),      // The ones that guests haven't freed yet.
   used_leases: List<Lease> = [],
   reduction: Int = 0,
   released: Int = 0,
 }
 
-fn Model.surplus(self) -> Int { @marked.size + @stalled.size }
+fn Model.surplus(self) -> Int { @waiting.size + @stalled.size }
 
 fn pages_of(handlers: [Stored]) -> List<Page> { handlers.map(handler => handler.page) }
 
-fn Model.pages(self) -> List<Page> { @free + @busy + pages_of(@marked + @stalled) }
+fn Model.pages(self) -> List<Page> { @free + @busy + pages_of(@waiting + @stalled) }
 
 // Takes off the waiting marks whose pages the pool no longer lists, and makes those pages busy.
 fn Model.unmark(edit self, pool: Pool) -> List<Stored> {
   surplus = Set.of(pool.surplus_pages())
-  unmarked = @marked.filter(handler => not surplus.has(handler.page))
-  @marked.retain(handler => surplus.has(handler.page))
+  unmarked = @waiting.filter(handler => not surplus.has(handler.page))
+  @waiting.retain(handler => surplus.has(handler.page))
   @urgent_since.retain((page, _) => surplus.has(page))
   @busy += pages_of(unmarked)
   unmarked
@@ -118,7 +118,7 @@ fn Model.lower(edit self, pool: Pool, by: Int, step: Int, urgency: Urgency, resi
   expect chosen.size == by - at_once
   @busy.retain(page => not chosen.has(page))
   for page in chosen {
-    @marked.push(Stored { page, step })
+    @waiting.push(Stored { page, step })
     if urgency is :urgent { @urgent_since[page] = step }
   }
 }
@@ -129,7 +129,7 @@ fn Model.raise(edit self, pool: Pool, by: Int, resize: Resize) {
   expect resize == Resize { withdrawn, allocated, missing: by - withdrawn - allocated }
 
   // An urgent mark is waiting until the last waiting mark of either kind has gone.
-  before_stalled = if @urgent_since.is_empty() { 0 } else { min(withdrawn, @marked.size) }
+  before_stalled = if @urgent_since.is_empty() { 0 } else { min(withdrawn, @waiting.size) }
   surplus = Set.of(pool.surplus_pages())
   unstalled = @stalled.filter(handler => not surplus.has(handler.page))
   expect unstalled.size == min(withdrawn - before_stalled, @stalled.size)
@@ -139,7 +139,7 @@ fn Model.raise(edit self, pool: Pool, by: Int, resize: Resize) {
   // Ordinary marks go first, so the urgent ones that are left are the earliest.
   earliest = @urgent_since.values().sorted()
   expect @unmark(pool).size == withdrawn - unstalled.size
-  expect @urgent_since.values().sorted() == earliest.first_items(@marked.size)
+  expect @urgent_since.values().sorted() == earliest.first_items(@waiting.size)
 
   new_pages = Host.lent.difference(Set.of(@pages())).keys()
   expect new_pages.size == allocated
@@ -182,9 +182,9 @@ fn Model.free_page(edit self, edit pool: Pool, page: Page, behavior: Behavior) {
       @expect_run(Stored { page, step: @moved_mark(pool).step }, behavior, freed)
     }
   } else {
-    at = @marked.find_where(handler => handler.page == page) else panic("no guest had {page}")
+    at = @waiting.find_where(handler => handler.page == page) else panic("no guest had {page}")
     @urgent_since.swap_remove(page)
-    handler = @marked.remove(at)
+    handler = @waiting.remove(at)
     @expect_run(handler, behavior, freed)
   }
 }
@@ -205,7 +205,7 @@ fn Model.expect_run(edit self, handler: Stored, behavior: Behavior, freed: Freed
 }
 
 fn Model.hurry(edit self, edit pool: Pool, behaviors: Behaviors, step: Int) {
-  ordinary = pages_of(@marked).filter(page => not @urgent_since.has(page))
+  ordinary = pages_of(@waiting).filter(page => not @urgent_since.has(page))
   for page in ordinary { @urgent_since[page] = step }
 
   Handlers.set_behaviors(behaviors)
@@ -313,7 +313,7 @@ fn Model.compare(self, pool: Pool) {
   size = @pages().size
   expect pool.counts() == Counts { size, free: @free.size, busy: @busy.size, surplus: @surplus() }
   expect pool.target() == @free.size + @busy.size
-  expect pool.surplus_pages().sorted() == pages_of(@marked + @stalled).sorted()
+  expect pool.surplus_pages().sorted() == pages_of(@waiting + @stalled).sorted()
   expect pool.retries_due() == @stalled.size + @unfinished.size
   expect pool.urgent_waiting() == @urgent_since.size
   expect pool.urgent_waiting() == 0 or pool.counts().free == 0
@@ -338,7 +338,7 @@ fn follow(steps: [Step], group_size: Size = 1) {
     expect closed.free.map(deed => deed.page).sorted()
       == (model.free + pages_of(model.stalled)).sorted()
     expect closed.busy.map(deed => deed.page).sorted()
-      == (model.busy + pages_of(model.marked)).sorted()
+      == (model.busy + pages_of(model.waiting)).sorted()
     expect closed.unfinished.sorted() == pages_of(model.unfinished).sorted()
     expect Host.release.calls.size == model.released and Handlers.take_runs().is_empty()
   })
@@ -351,9 +351,9 @@ const half_done_shrink: List<Step> = [
   :set_target(5),
   :acquire(4),
   :set_target(0),
-  :free(0, :fail_without_commit),
-  :free(1, :fail_after_commit),
-  :free(2, :fail_without_commit),
+  :free(0, :fail_before_release),
+  :free(1, :fail_after_release),
+  :free(2, :fail_before_release),
 ]
 
 test "a pool in the middle of a shrink agrees with the model" (steps: List<Step>) {
@@ -370,7 +370,7 @@ test "a large pool agrees with the model" (steps: FewSteps)
 // Between them, these have marks of each kind from several shrinks, and free and stalled pages.
 const mixed_shrinks: List<List<Step>> = [
   [:set_target(4), :set_urgently(3), :set_urgently(2)],
-  [:set_urgently(4), :set_target(3), :set_urgently(1), :free(0, :fail_without_commit)],
+  [:set_urgently(4), :set_target(3), :set_urgently(1), :free(0, :fail_before_release)],
   [:set_target(4), :set_target(3), :set_target(2), :free(0, :commit), :free(1, :commit)],
 ]
 
@@ -394,12 +394,12 @@ const failures_and_urgent_marks: List<Step> = [
   :set_target(2),
   :acquire(1),
   :set_target(0),
-  :free(0, :fail_after_commit),
+  :free(0, :fail_after_release),
   :set_target(5),
   :acquire(4),
   :set_urgently(3),
-  :free(0, :fail_without_commit),
-  :free(1, :fail_without_commit),
+  :free(0, :fail_before_release),
+  :free(1, :fail_before_release),
   :set_target(2),
   :set_urgently(1),
   :set_urgently(0),
@@ -415,7 +415,7 @@ test "giving up while urgent marks wait agrees with the model" (
 
 test "giving up on every page of a large pool agrees with the model"
     with Host = FakeHost.new(host_groups * large_group) {
-  every_page = Step.give_up([0, 1, 2, 3, 4, 5], [each(Behavior.all), :fail_without_commit, :commit])
+  every_page = Step.give_up([0, 1, 2, 3, 4, 5], [each(Behavior.all), :fail_before_release, :commit])
   follow(failures_and_urgent_marks + [every_page, every_page, :retry([:commit; 3])], large_group)
 }
 
