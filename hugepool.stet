@@ -7,6 +7,9 @@
 pub module
 
 part pool/specs
+part pool/target
+part pool/shrinking
+part pool/raising
 
 import ./deeds
 import ./handlers { HandlerId, Handlers }
@@ -219,64 +222,6 @@ pub fn Pool.retries_due(self) -> Int { @stalled.size + @unfinished.size }
 
 // The number of urgent marks whose pages guests still have.
 pub fn Pool.urgent_waiting(self) -> Int { @waiting.urgent.size }
-
-// Lowering the target releases free pages, and then marks busy ones as surplus, storing `handler`
-// with each. Raising it withdraws marks, whose handlers then never run, and only then allocates new
-// pages. If the host runs out, the target stops at what the pool could get. `urgency` only applies
-// to the marks that this call makes.
-pub fn Pool.set_target(
-  edit self,
-  target: Size,
-  handler: Handler,
-  urgency: Urgency = :ordinary,
-) -> Resize uses Host {
-  spec lowered_by = max((old self).target() - target, 0)
-  spec raised_by = max(target - (old self).target(), 0)
-
-  claim @target() == target - result.missing
-  claim if result.missing > 0 { Host.allocate returned none }
-  claim @total_reduction == old @total_reduction + lowered_by
-  claim result.released == min(lowered_by, old @free_pages.size)
-  claim result.released + result.marked == lowered_by
-  claim result.withdrawn == min(raised_by, (old self).surplus())
-  claim result.withdrawn + result.allocated + result.missing == raised_by
-  claim @surplus() == (old self).surplus() + result.marked - result.withdrawn
-  claim @total_released == old @total_released + result.released
-  claim Host.release.calls.size == result.released
-
-  // No guest loses a page.
-  claim before Host.release(deed) { (old @free_pages).has(deed.page) }
-  claim every page: Page { @is_in_use(page) == (old self).is_in_use(page) }
-
-  // The pages that leave are the ones that the host got back, and those that come are from the
-  // host.
-  claim every page: Page {
-    @has(page)
-      == (((old self).has(page) and not host_got(page)) or Host.allocate returned some(page))
-  }
-
-  // The pages that it marks get this handler and urgency, and the other surplus ones keep theirs.
-  claim @marks_only_with(handler, urgency, old self)
-  claim @waiting.line.keeps_order_of(old @waiting.line)
-
-  // Marks don't move, since it only makes them in a shrink and only withdraws them in a raise.
-  claim if lowered_by == 0 { Job.new never called }
-  claim Job.withdraw.calls.size == result.withdrawn
-
-  // Marks are withdrawn in their order, and a handler that has released its page stays due.
-  claim if lowered_by == 0 { @withdrew_in_order(result.withdrawn, old self) }
-  claim if lowered_by > 0 { identical(@stalled, old @stalled) }
-  claim identical(@unfinished, old @unfinished)
-
-  claim never uses Host.allocate except [Pool.allocate_page]
-  claim Job.run never called
-
-  if target < @target() {
-    @shrink_by(@target() - target, handler, urgency)
-  } else {
-    @raise_by(target - @target())
-  }
-}
 
 // Leases a free page to a guest, or returns none if there isn't one.
 pub fn Pool.acquire(edit self) -> Lease? {
@@ -602,103 +547,6 @@ pub fn Pool.close(take self) -> Closed {
   }
 }
 
-fn Pool.shrink_by(edit self, count: Size, handler: Handler, urgency: Urgency) -> Resize {
-  released = min(count, @free_pages.size)
-  for done in 0..released {
-    invariant @free_pages.size == old @free_pages.size - done
-    invariant every page: Page {
-      @free_pages.has(page) == ((old @free_pages).has(page) and not host_got(page))
-    }
-
-    invariant every page: Page { (old @free_pages).has(page) or not host_got(page) }
-
-    @release_free_page()
-  }
-
-  if count > released { @mark_busy_pages(count - released, handler, urgency) }
-  Resize { released, marked: count - released }
-}
-
-fn Pool.raise_by(edit self, count: Size) -> Resize {
-  claim @target() == (old self).target() + count - result.missing
-  claim result.withdrawn == min(count, (old self).surplus())
-  claim Job.withdraw.calls.size == result.withdrawn
-  claim result.withdrawn + result.allocated + result.missing == count
-  claim result.released == 0 and result.marked == 0
-  claim if result.missing > 0 { Host.allocate returned none }
-  claim @surplus() == (old self).surplus() - result.withdrawn
-  claim @withdrew_in_order(result.withdrawn, old self)
-  claim every page: Page { @is_in_use(page) == (old self).is_in_use(page) }
-  claim @waiting.is_part_of(old @waiting)
-  claim every page, job in @stalled { has_job(old @stalled, page, job) }
-  claim @handlers.replaces_none_of(old @handlers)
-  claim every page: Page {
-    @has(page) == ((old self).has(page) or Host.allocate returned some(page))
-  }
-
-  withdrawn = min(count, @surplus())
-  for done in 0..withdrawn {
-    invariant @keeps_pages_of(old self) and @target() == (old self).target() + done
-    invariant @handlers.replaces_none_of(old @handlers)
-    invariant @surplus() == (old self).surplus() - done
-    invariant @waiting.is_part_of(old @waiting)
-    invariant @waiting.urgent.size <= old @waiting.urgent.size
-    invariant @withdrew_in_order(done, old self)
-
-    @withdraw_mark()
-  }
-
-  var allocated = 0
-  while withdrawn + allocated < count and @allocate_page() { allocated += 1 }
-
-  Resize { withdrawn, allocated, missing: count - withdrawn - allocated }
-}
-
-fn Pool.release_free_page(edit self) {
-  Host.release(Deed.new(remove_last(edit @free_pages)))
-  @size -= 1
-  @total_reduction += 1
-  @total_released += 1
-}
-
-fn Pool.mark_busy_pages(edit self, count: Size, handler: Handler, urgency: Urgency) {
-  proved require @free_pages.is_empty()
-
-  handler_id = @handlers.add(handler, job_count: count)
-  for done in 0..count {
-    invariant @keeps_pages_of(old self) and @marks_only_with(handler, urgency, old self)
-    invariant @waiting.line.extends(old @waiting.line)
-    invariant @busy_pages.size == old @busy_pages.size - done
-    invariant every page in @busy_pages { (old @busy_pages).has(page) }
-    invariant every id: HandlerId {
-      @handlers.job_count(id) == @jobs_with(id) + if id == handler_id { count - done } else { 0 }
-    }
-
-    page = remove_last(edit @busy_pages)
-    @waiting.add(page, Job.new(page, handler_id), urgency)
-    @total_reduction += 1
-  }
-}
-
-// Stalled pages come first, since a guest can have one straight away. But no page may become free
-// while an urgent mark is waiting.
-fn Pool.withdraw_mark(edit self) {
-  claim @keeps_pages_of(old self)
-  claim @waiting.is_part_of(old @waiting) and @withdrew_in_order(1, old self)
-  claim @surplus() == (old self).surplus() - 1 and @waiting.urgent.size <= old @waiting.urgent.size
-
-  if @stalled.is_empty() or @urgent_waiting() > 0 {
-    page = @waiting.next_to_withdraw()
-    @waiting.remove(page).withdraw(edit @handlers)
-    @busy_pages.add(page)
-  } else {
-    page = @stalled.key_at(@stalled.size - 1)
-    job = @stalled.swap_remove(page) else panic("the key came from this map")
-    job.withdraw(edit @handlers)
-    @free_pages.add(page)
-  }
-}
-
 // Drops the handlers that failed after releasing one of these pages, and returns how many.
 fn Pool.drop_unfinished(edit self, pages: Set<Page>) -> Size {
   claim identical(@unfinished, (old @unfinished).filter(job => not pages.has(job.page())))
@@ -997,19 +845,6 @@ fn run_unfinished(take due: Job, edit unfinished: List<Job>, edit handlers: Hand
   failed = job.run(handlers)
   if failed is none { job.finish(edit handlers) } else { unfinished.push(job) }
   failed
-}
-
-// Returns false if the host has no more pages.
-fn Pool.allocate_page(edit self) -> Bool {
-  // Every mark is withdrawn before a page is allocated.
-  proved require @surplus() == 0
-
-  require_scopes_host()
-  page = Host.allocate() else return false
-  if @has(page) { panic("the host allocated a page that the pool already has") }
-  @free_pages.add(page)
-  @size += 1
-  true
 }
 
 fn Pool.has(self, page: Page) -> Bool {
