@@ -1,0 +1,212 @@
+// Giving up on handlers that keep failing.
+
+part of hugepool
+
+// Drops every handler that's due for a retry for one of these pages, without running it. If one
+// hadn't released its page, its mark is withdrawn, which raises the target by one and makes the
+// page free. But no page lies free while an urgent mark is waiting, so that mark then moves to the
+// page and has its handler run, as in `free`.
+pub fn Pool.give_up(edit self, pages: [Page]) -> GivenUp uses Host, tasks {
+  spec moved = min(result.withdrawn, (old self).urgent_waiting())
+
+  claim every page: Page { @is_in_use(page) == (old self).is_in_use(page) }
+  claim @raised_target_of(old self, result.withdrawn)
+  claim never uses Host except [Job.run, self]
+
+  // It counts each handler that was due for a named page once, and withdraws the unused marks.
+  claim result.withdrawn == Set.of(pages).keys().count(page => (old @stalled).has(page))
+  claim result.dropped == result.withdrawn + (old @unfinished).count(job => pages.has(job.page()))
+  claim Job.withdraw.calls.size == result.withdrawn
+
+  // Those handlers are gone, the others stay due, and only ones that fail in this call join them.
+  claim @retries_due() == (old self).retries_due() - result.dropped + result.failures.size
+  claim @unfinished_pages()
+    == (old @unfinished).filter(job => not pages.has(job.page())).map(job => job.page())
+      + released_pages(result.failures)
+  claim every page, job in old @stalled { pages.has(page) or has_job(@stalled, page, job) }
+  claim every page, _ in @stalled {
+    ((old @stalled).has(page) and not pages.has(page))
+      or result.failures.any(failed => failed.page == page and not failed.is_released)
+  }
+
+  // Each page whose mark is withdrawn takes a waiting urgent mark, or else becomes free.
+  claim @urgent_waiting() == (old self).urgent_waiting() - moved
+  claim @waiting.is_part_of(old @waiting) and @waiting.ordinary.size == old @waiting.ordinary.size
+  claim @free_pages.size == old @free_pages.size + result.withdrawn - moved
+  claim every page: Page {
+    (pages.has(page) and (old @stalled).has(page))
+      or @free_pages.has(page) == (old @free_pages).has(page)
+  }
+
+  // It only runs the handlers of the marks that move, and only on the pages that were given up.
+  claim never uses Job.run except [Pool.give_up_stalled]
+  claim before Pool.give_up_stalled(_, page) { pages.has(page) and (old @stalled).has(page) }
+  claim Job.run.calls.size == moved and result.failures == failed_runs()
+  claim result.released == @total_released - old @total_released
+  claim result.released == moved - result.failures.count(failed => not failed.is_released)
+
+  named = Set.of(pages)
+  released_earlier = @total_released
+
+  // What to drop is settled before any handler runs, so one that fails in this call stays due.
+  stalled = named.keys().filter(page => @stalled.has(page))
+  dropped = stalled.size + @drop_unfinished(named)
+  failures = @give_up_all_stalled(stalled)
+  GivenUp {
+    dropped,
+    withdrawn: stalled.size,
+    released: @total_released - released_earlier,
+    failures,
+  }
+}
+
+// Drops the handlers that failed after releasing one of these pages, and returns how many.
+fn Pool.drop_unfinished(edit self, pages: Set<Page>) -> Size {
+  claim identical(@unfinished, (old @unfinished).filter(job => not pages.has(job.page())))
+  claim result == (old @unfinished).count(job => pages.has(job.page()))
+  claim result == old @unfinished.size - @unfinished.size
+  claim @handlers.replaces_none_of(old @handlers)
+
+  due = @unfinished.size
+  for done, job in take @unfinished.take() {
+    invariant identical(
+      @unfinished,
+      (old @unfinished)[..done].filter(kept => not pages.has(kept.page())),
+    )
+    invariant done - @unfinished.size
+      == (old @unfinished)[..done].count(gone => pages.has(gone.page()))
+    invariant every kept in @unfinished { kept.is_spent() }
+    invariant @handlers.replaces_none_of(old @handlers)
+    invariant every id: HandlerId {
+      @handlers.job_count(id)
+        == @jobs_with(id) + (old @unfinished)[done..].count(rest => rest.handler_id == id)
+    }
+
+    if pages.has(job.page()) { job.finish(edit @handlers) } else { @unfinished.push(job) }
+  }
+
+  due - @unfinished.size
+}
+
+// Withdraws these stalled pages' marks, and returns the failures of the urgent ones that take them.
+fn Pool.give_up_all_stalled(edit self, pages: [Page]) -> List<Failed> {
+  spec moved = min(pages.size, (old self).urgent_waiting())
+
+  proved require pages.all_distinct(page => page) and every page in pages { @stalled.has(page) }
+
+  claim every page: Page { @is_in_use(page) == (old self).is_in_use(page) }
+  claim @raised_target_of(old self, pages.size) and @handlers.replaces_none_of(old @handlers)
+  claim Job.withdraw.calls.size == pages.size
+  claim @retries_due() == (old self).retries_due() - pages.size + result.size
+  claim @unfinished_pages() == (old self).unfinished_pages() + released_pages(result)
+  claim every page, job in old @stalled { pages.has(page) or has_job(@stalled, page, job) }
+  claim every page, _ in @stalled {
+    ((old @stalled).has(page) and not pages.has(page))
+      or result.any(failed => failed.page == page and not failed.is_released)
+  }
+
+  claim @urgent_waiting() == (old self).urgent_waiting() - moved
+  claim @waiting.is_part_of(old @waiting) and @waiting.ordinary.size == old @waiting.ordinary.size
+  claim @free_pages.size == old @free_pages.size + pages.size - moved
+  claim every page: Page {
+    pages.has(page) or @free_pages.has(page) == (old @free_pages).has(page)
+  }
+
+  claim before Pool.give_up_stalled(_, page) { pages.has(page) }
+  claim Job.run.calls.size == moved and result == failed_runs()
+  claim @total_released
+    == old @total_released + moved - result.count(failed => not failed.is_released)
+
+  var failures = List<Failed>()
+  for done, page in pages {
+    invariant every other, job in old @stalled {
+      pages[..done].has(other) or has_job(@stalled, other, job)
+    }
+
+    invariant @urgent_waiting() == max((old self).urgent_waiting() - done, 0)
+    invariant @waiting.is_part_of(old @waiting)
+      and @waiting.ordinary.size == old @waiting.ordinary.size
+    invariant @free_pages.size == old @free_pages.size + done - Job.run.calls.size
+    invariant every other: Page {
+      pages.has(other) or @free_pages.has(other) == (old @free_pages).has(other)
+    }
+
+    invariant Job.run.calls.size == min(done, (old self).urgent_waiting())
+    invariant failures == failed_runs()
+    invariant @total_released
+      == old @total_released + Job.run.calls.size - failures.count(failed => not failed.is_released)
+
+    if @give_up_stalled(page) is some(failed) { failures.push(failed) }
+  }
+
+  failures
+}
+
+// Withdraws a stalled page's mark. If an urgent one then takes the page, this runs its handler and
+// returns any failure.
+fn Pool.give_up_stalled(edit self, page: Page) -> Failed? {
+  spec moved = min(1, (old self).urgent_waiting())
+  spec is_stalled = result is some(f) and not f.is_released
+
+  proved require @stalled.has(page)
+
+  claim every other: Page { @is_in_use(other) == (old self).is_in_use(other) }
+  claim @raised_target_of(old self, 1) and @handlers.replaces_none_of(old @handlers)
+  claim Job.withdraw.calls.size == 1
+  claim @retries_due() == (old self).retries_due() - if result is none { 1 } else { 0 }
+  claim @unfinished_pages()
+    == (old self).unfinished_pages()
+      + if result is not none and not is_stalled { [page] } else { [] }
+  claim every other, job in old @stalled { other == page or has_job(@stalled, other, job) }
+  claim every other, _ in @stalled { (old @stalled).has(other) }
+  claim @stalled.has(page) == is_stalled
+  claim if result is some(failed) { failed.page == page }
+  claim @urgent_waiting() == (old self).urgent_waiting() - moved
+  claim @waiting.is_part_of(old @waiting) and @waiting.ordinary.size == old @waiting.ordinary.size
+  claim @free_pages.size == old @free_pages.size + 1 - moved
+  claim every other: Page {
+    other == page or @free_pages.has(other) == (old @free_pages).has(other)
+  }
+
+  claim @total_released == old @total_released + if is_stalled { 0 } else { moved }
+  claim Job.run.calls.size == moved
+    and failed_runs() == if result is some(failed) { [failed] } else { [] }
+
+  // The handler that runs isn't the one that was dropped, but that of the first urgent mark.
+  claim before Job.run(job, _) {
+    job.can_release(page)
+      and (old @waiting.line).first() is some(from)
+      and (old @waiting).handler_id(from) == job.handler_id
+  }
+
+  @withdraw_stalled(page)
+  if @urgent_waiting() == 0 { return none }
+  @move_mark(@waiting.line.first() else panic("an urgent mark is waiting"), page)
+  @run_stalled(page)
+}
+
+// Makes a stalled page free. If an urgent mark is waiting it can't be, so it's left as busy, for
+// the caller to move that mark to.
+fn Pool.withdraw_stalled(edit self, page: Page) {
+  spec becomes_free = old @waiting.urgent.is_empty()
+
+  proved require @stalled.has(page)
+
+  claim @raised_target_of(old self, 1) and @handlers.replaces_none_of(old @handlers)
+  claim Job.withdraw.calls.size == 1
+  claim @stalled.size == old @stalled.size - 1 and not @stalled.has(page)
+  claim every other, job in old @stalled { other == page or has_job(@stalled, other, job) }
+  claim every other, _ in @stalled { (old @stalled).has(other) }
+  claim @free_pages.size == old @free_pages.size + if becomes_free { 1 } else { 0 }
+  claim every other: Page {
+    @free_pages.has(other) == ((old @free_pages).has(other) or (other == page and becomes_free))
+  }
+
+  claim every other: Page {
+    @busy_pages.has(other) == ((old @busy_pages).has(other) or (other == page and not becomes_free))
+  }
+
+  if @urgent_waiting() == 0 { @free_pages.add(page) } else { @busy_pages.add(page) }
+  job = @stalled.swap_remove(page) else panic("the page is stalled")
+  job.withdraw(edit @handlers)
+}
