@@ -3,15 +3,22 @@
 // Free pages go back to the host at once. Busy ones are marked as surplus, and each gets a handler
 // that releases it when its guest frees it. Use a pool inside `runs.keeping` or `runs.scope`, which
 // lets it keep those handlers, and end it with `close`.
+//
+// This file has the types, the rules that always hold, and the calls that make or read a pool. Each
+// call that changes one is in a part, with its claims and its steps.
 
 pub module
 
-part pool/specs
-part pool/target
-part pool/shrinking
-part pool/raising
-part pool/hurrying
-part pool/giving_up
+part pool/target     // set_target(target, handler, urgency) -> Resize
+part pool/shrinking  //   The steps of lowering the target.
+part pool/raising    //   The steps of raising it.
+part pool/guests     // acquire() -> Lease?, and free(lease) -> Freed
+part pool/hurrying   // hurry() -> Hurried
+part pool/retrying   // retry() -> List<Failed>
+part pool/giving_up  // give_up(pages) -> GivenUp
+part pool/closing    // close() -> Closed
+part pool/steps      // The steps that several of those share.
+part pool/specs      // The terms that their claims use.
 
 import ./deeds
 import ./handlers { HandlerId, Handlers }
@@ -224,331 +231,3 @@ pub fn Pool.retries_due(self) -> Int { @stalled.size + @unfinished.size }
 
 // The number of urgent marks whose pages guests still have.
 pub fn Pool.urgent_waiting(self) -> Int { @waiting.urgent.size }
-
-// Leases a free page to a guest, or returns none if there isn't one.
-pub fn Pool.acquire(edit self) -> Lease? {
-  spec leased = result?.page
-
-  claim (result is none) == (old @free_pages.size == 0)
-  claim if leased is some(page) { (old self).has(page) and not (old self).is_in_use(page) }
-  claim every page: Page {
-    @free_pages.has(page) == ((old @free_pages).has(page) and leased != page)
-  }
-
-  claim identical(@waiting, old @waiting) and identical(@stalled, old @stalled)
-  claim identical(@unfinished, old @unfinished)
-  claim every page: Page {
-    @is_in_use(page) == ((old self).is_in_use(page) or leased == page)
-  }
-
-  claim @keeps_target_of(old self)
-
-  // The lease is good, and no other guest has ever had one like it.
-  claim if result is some(lease) {
-    @leases.is_good(lease) and not (old @leases.given).has(lease)
-  }
-
-  claim @leases.given == old @leases.given + if result is some(lease) { [lease] } else { [] }
-  claim @leases.freed == old @leases.freed
-
-  if @free_pages.is_empty() { return none }
-  page = remove_last(edit @free_pages)
-  @busy_pages.add(page)
-  @leases.give(page)
-}
-
-// Takes a page back from the guest that holds this lease, and runs its handler if it's surplus. If
-// it isn't, the urgent mark that has waited longest moves to it, if there is one. The lease ends
-// even if the handler fails, so follow that with `retry` and not with another `free`.
-pub fn Pool.free(edit self, lease: Lease) -> Freed fails NotInUse uses Host, tasks {
-  spec page = lease.page
-
-  // Only the first free of a lease that this pool gave is accepted, and that ends no other lease.
-  claim fails == not (old @leases).is_good(lease)
-  claim @leases.freed == old @leases.freed + if succeeds { [lease] } else { [] }
-  claim @leases.given == old @leases.given
-
-  claim if succeeds { (old self).is_in_use(page) }
-  claim if fails { fails NotInUse { page } and identical(self, old self) }
-  claim every other: Page {
-    @is_in_use(other) == ((old self).is_in_use(other) and (fails or other != page))
-  }
-
-  claim @keeps_target_of(old self)
-  claim never uses Host except [Job.run, self]
-
-  // The page leaves the pool and is counted just when the answer says that it was released.
-  spec is_released = succeeds and (result is :released or (result is :failed(f) and f.is_released))
-  claim @total_released == old @total_released + if is_released { 1 } else { 0 }
-  claim every other: Page {
-    @has(other) == ((old self).has(other) and not (other == page and is_released))
-  }
-
-  // It uses the page's own mark, or else the first urgent one. No other mark stops waiting, and a
-  // page that a mark has left is busy again.
-  spec used = if (old @waiting).has(page) { some(page) } else { (old @waiting.line).first() }
-  claim every other: Page {
-    @waiting.has(other) == ((old @waiting).has(other) and (fails or used != other))
-  }
-
-  claim before Job.run(job, _) {
-    job.can_release(page)
-      and used is some(from)
-      and (old @waiting).handler_id(from) == job.handler_id
-  }
-
-  // A page that gets no mark, as when it's been withdrawn, runs no handler and stays in the pool.
-  spec has_mark = (old @waiting).has(page) or (old self).urgent_waiting() > 0
-  claim Job.run.calls.size == if succeeds and has_mark { 1 } else { 0 }
-  claim if succeeds and not has_mark { result is :kept and @free_pages.has(page) }
-
-  // Otherwise the answer is the handler's, which is due for a retry just if it failed.
-  claim if succeeds and result is :kept { not has_mark }
-  claim if succeeds and result is :released { Job.run returned none }
-  claim if succeeds and result is :failed(failed) {
-    failed.page == page and Job.run returned some(failed)
-  }
-
-  // Every mark that's left keeps its handler, and one whose handler had run keeps its page.
-  claim @waiting.is_part_of(old @waiting)
-  claim every other, job in @stalled {
-    has_job(old @stalled, other, job)
-      or (other == page
-        and used is some(from)
-        and (old @waiting).handler_id(from) == job.handler_id)
-  }
-
-  claim every other, _ in old @stalled { @stalled.has(other) }
-
-  spec has_failed = succeeds and result is :failed(_)
-  claim @stalled.has(page) == ((old @stalled).has(page) or (has_failed and not is_released))
-  claim @unfinished_pages()
-    == (old self).unfinished_pages() + if has_failed and is_released { [page] } else { [] }
-
-  if not @leases.accepts(lease) { fail NotInUse { page: lease.page } }
-  @leases.end(lease)
-  if @urgent_waiting() == 0 and @busy_pages.swap_remove(lease.page) {
-    @free_pages.add(lease.page)
-    return :kept
-  }
-
-  if @waiting.has(lease.page) {
-    add_job(edit @stalled, lease.page, @waiting.remove(lease.page))
-  } else {
-    @move_mark(@waiting.line.first() else panic("an urgent mark is waiting"), lease.page)
-  }
-
-  if @run_stalled(lease.page) is some(failed) { :failed(failed) } else { :released }
-}
-
-// Runs each handler that's due for a retry once, and returns those that failed again.
-pub fn Pool.retry(edit self) -> List<Failed> uses Host, tasks {
-  claim every page: Page { @is_in_use(page) == (old self).is_in_use(page) }
-  claim @keeps_target_of(old self)
-  claim never uses Host except [Job.run, self]
-
-  // Only pages that were stalled can leave the pool.
-  claim @keeps_all_but_retries_of(old self)
-  claim every page, job in @stalled { has_job(old @stalled, page, job) }
-
-  // Pool claims this of every method, but the prover only finds it here if it's repeated.
-  claim @handlers.replaces_none_of(old @handlers)
-
-  // It runs as many handlers as were due, and returns just the failures of those runs.
-  claim Job.run.calls.size == (old self).retries_due()
-  claim result == failed_runs()
-
-  // Those name the handlers that are still due, which were all due before.
-  claim result.size == @retries_due()
-  claim released_pages(result) == @unfinished_pages()
-  claim every page, _ in @stalled {
-    result.any(failed => failed.page == page and not failed.is_released)
-  }
-
-  claim every failed in result {
-    (old @stalled).has(failed.page) or (old self).unfinished_pages().has(failed.page)
-  }
-
-  var failures = List<Failed>()
-  for done, job in take @unfinished.take() {
-    invariant @keeps_all_but_retries_of(old self) and identical(@stalled, old @stalled)
-    invariant Job.run.calls.size == done and failures == failed_runs()
-    invariant failures.size == @unfinished.size
-    invariant every failing in @unfinished { failing.is_spent() }
-    invariant @keeps_target_of(old self)
-    invariant released_pages(failures) == @unfinished_pages()
-    invariant every failed in failures { (old self).unfinished_pages().has(failed.page) }
-    invariant @handlers.replaces_none_of(old @handlers)
-    invariant every id: HandlerId {
-      @handlers.job_count(id)
-        == @jobs_with(id) + (old @unfinished)[done..].count(due => due.handler_id == id)
-    }
-
-    if run_unfinished(job, edit @unfinished, edit @handlers) is some(failed) {
-      failures.push(failed)
-    }
-  }
-
-  pages = @stalled.keys()
-  for done, page in pages {
-    invariant @keeps_all_but_retries_of(old self) and @handlers.replaces_none_of(old @handlers)
-    invariant @keeps_target_of(old self)
-    invariant every id: HandlerId { @handlers.job_count(id) == @jobs_with(id) }
-    invariant every failing in @unfinished { failing.is_spent() }
-    invariant every other, job in @stalled { has_job(old @stalled, other, job) }
-    invariant Job.run.calls.size == old @unfinished.size + done and failures == failed_runs()
-    invariant failures.size + pages.size - done == @stalled.size + @unfinished.size
-    invariant released_pages(failures) == @unfinished_pages()
-    invariant every other, _ in @stalled {
-      pages[done..].has(other)
-        or failures.any(failed => failed.page == other and not failed.is_released)
-    }
-
-    invariant every failed in failures {
-      (old @stalled).has(failed.page) or (old self).unfinished_pages().has(failed.page)
-    }
-
-    if @run_stalled(page) is some(failed) { failures.push(failed) }
-  }
-
-  failures
-}
-
-// Ends the pool. It withdraws the outstanding marks, drops the handlers that are due for a
-// retry, and releases nothing.
-pub fn Pool.close(take self) -> Closed {
-  claim result.free.size + result.busy.size == old @size
-  claim every page: Page {
-    deeded_pages(result.busy).has(page) == (old self).is_in_use(page)
-  }
-
-  claim every page: Page {
-    deeded_pages(result.free).has(page) == (old self).is_idle(page)
-  }
-
-  claim result.unfinished == (old self).unfinished_pages()
-  claim Job.run never called
-  claim never uses Host
-
-  var pool = take self
-  for _ in 0..pool.surplus() {
-    invariant pool.keeps_pages_of(old self)
-
-    pool.withdraw_mark()
-  }
-
-  Pool { free_pages, busy_pages, waiting: marked, stalled, unfinished, handlers, .. } = take pool
-  marked.drop_empty()
-  stalled.drop_empty()
-
-  unfinished_pages = unfinished.map(job => job.page())
-  var remaining = take handlers
-  for job in take unfinished { job.finish(edit remaining) }
-  Closed {
-    free: free_pages.into_list().map(Deed.new),
-    busy: busy_pages.into_list().map(Deed.new),
-    unfinished: unfinished_pages,
-  }
-}
-
-// Moves a waiting mark to an unmarked page that no guest has. Its handler is then due.
-fn Pool.move_mark(edit self, from: Page, to: Page) {
-  proved require @waiting.has(from) and (@busy_pages.has(to) or @free_pages.has(to))
-  proved require every lease: Lease {
-    if @leases.is_good(lease) { lease.page != to }
-  }
-
-  claim @keeps_target_of(old self) and @total_released == old @total_released
-  claim @stalled.has(to) and (old @waiting).handler_id(from) == @stalled[to].handler_id
-  claim @stalled.size == old @stalled.size + 1
-  claim every page, job in old @stalled { has_job(@stalled, page, job) }
-  claim every page, job in @stalled { page == to or has_job(old @stalled, page, job) }
-  claim @waiting.is_part_of(old @waiting) and @waiting.size() == (old @waiting).size() - 1
-  claim if (old @waiting.ordinary).has(from) {
-    identical(@waiting.urgent, old @waiting.urgent) and identical(@waiting.line, old @waiting.line)
-  } else {
-    @waiting.ordinary.size == old @waiting.ordinary.size
-  }
-
-  claim @free_pages.size == old @free_pages.size - if (old @free_pages).has(to) { 1 } else { 0 }
-  claim every page: Page {
-    @waiting.has(page) == ((old @waiting).has(page) and page != from)
-  }
-
-  claim every page: Page {
-    @busy_pages.has(page) == (((old @busy_pages).has(page) and page != to) or page == from)
-  }
-
-  claim every page: Page {
-    @free_pages.has(page) == ((old @free_pages).has(page) and page != to)
-  }
-
-  if not @busy_pages.swap_remove(to) { @free_pages.swap_remove(to) }
-  add_job(edit @stalled, to, @waiting.remove(from).moved_to(to))
-  @busy_pages.add(from)
-}
-
-// Runs a stalled page's handler. The page leaves the pool as soon as it's released, even if the
-// handler then fails.
-fn Pool.run_stalled(edit self, page: Page) -> Failed? {
-  spec is_released = result is none or (result is some(f) and f.is_released)
-
-  claim @keeps_target_of(old self) and @handlers.replaces_none_of(old @handlers)
-  claim @keeps_all_but_retries_of(old self)
-  claim @total_released == old @total_released + if is_released { 1 } else { 0 }
-  claim if result is some(failed) { failed.page == page }
-  claim before Job.run(job, _) { has_job(old @stalled, page, job) }
-  claim Job.run.calls.size == 1
-    and failed_runs() == if result is some(failed) { [failed] } else { [] }
-  claim @retries_due() == (old self).retries_due() - if result is none { 1 } else { 0 }
-  claim every other: Page {
-    @stalled.has(other) == ((old @stalled).has(other) and not (other == page and is_released))
-  }
-
-  claim every other, job in @stalled { has_job(old @stalled, other, job) }
-  claim @unfinished_pages()
-    == (old self).unfinished_pages() + if result is not none and is_released { [page] } else { [] }
-
-  var job = @stalled.swap_remove(page) else panic("the page is stalled")
-  failed = job.run(@handlers)
-  if not job.has_released() {
-    add_job(edit @stalled, page, job)
-    return failed
-  }
-
-  @size -= 1
-  @total_released += 1
-  if failed is none { job.finish(edit @handlers) } else { @unfinished.push(job) }
-  failed
-}
-
-// Runs a handler whose page has already left the pool. This takes just the fields that it needs,
-// since the pool's claims don't hold while `retry` has the due jobs.
-fn run_unfinished(take due: Job, edit unfinished: List<Job>, edit handlers: Handlers) -> Failed? {
-  proved require due.is_spent()
-
-  var job = take due
-  failed = job.run(handlers)
-  if failed is none { job.finish(edit handlers) } else { unfinished.push(job) }
-  failed
-}
-
-fn Pool.has(self, page: Page) -> Bool {
-  claim result == (@is_in_use(page) or @is_idle(page))
-
-  @free_pages.has(page) or @busy_pages.has(page) or @waiting.has(page) or @stalled.has(page)
-}
-
-fn Pool.surplus(self) -> Int {
-  claim result == @size - @free_pages.size - @busy_pages.size
-
-  @waiting.size() + @stalled.size
-}
-
-fn remove_last(edit pages: Set<Page>) -> Page {
-  require not pages.is_empty()
-
-  page = pages.key_at(pages.size - 1)
-  pages.swap_remove(page)
-  page
-}
