@@ -8,23 +8,26 @@ import ./hugepool { Deed, Failed, Handler, HandlerError, Host, Page }
 import ./scopes { StaysInScope, require_scopes_host }
 
 // So a mark that's gone after a run of its handler was used to release its page.
-claim never uses Mark.withdraw except [Job.withdraw, Job.finish]
+claim never uses Mark.withdraw except [Job.withdraw]
 
-// The right to release one page. Releasing uses it up, so that can't happen twice.
-unique type Mark { page: Page } must finish
+// The right to release the page of the Release that holds it. Releasing uses it up, so that can't
+// happen twice.
+unique type Mark {} must finish
 
-fn Mark.commit(take self) {
-  Mark { page } = take self
+fn Mark.commit(take self, page: Page) {
+  Mark {} = take self
   require_scopes_host()
   Host.release(Deed.new(page))
 }
 
-fn Mark.withdraw(take self) { Mark { page: _ } = take self }
+fn Mark.withdraw(take self) { Mark {} = take self }
 
 // What a handler is given to release its page with.
-pub unique type Release { pub readonly page: Page, mark: Mark?, scope: StaysInScope = [] }
-  claim if @mark is some(mark) { mark.page == @page }
-
+pub unique type Release {
+  pub readonly page: Page,
+  mark: Mark?,
+  scope: StaysInScope = StaysInScope.new(),
+}
   // So no handler can point its release at another page, or get its mark back.
   claim every method {
     @page == old @page and (@mark is none or old @mark is not none)
@@ -36,20 +39,18 @@ pub fn Release.commit(edit self) uses Host {
   claim Host.release.calls.size == if (old self).is_committed() { 0 } else { 1 }
   claim before Host.release(deed) { deed.page == old @page }
 
-  if @mark.take() is some(mark) { mark.commit() }
+  if @mark.take() is some(mark) { mark.commit(@page) }
 }
 
 pub fn Release.is_committed(self) -> Bool { @mark is none }
 
-// A surplus page's handler, with its mark until that's used. It only makes a Release for the length
-// of a run, since one is slower to store.
-internal type Job { page: Page, mark: Mark?, internal readonly handler_id: HandlerId }
-  claim if @mark is some(mark) { mark.page == @page }
+// A surplus page's handler, with the release that each of its runs is given.
+internal type Job { release: Release, internal readonly handler_id: HandlerId }
 
 internal fn Job.new(page: Page, handler_id: HandlerId) -> Job {
   claim result.can_release(page) and result.handler_id == handler_id
 
-  Job { page, mark: Mark { page }, handler_id }
+  Job { release: Release { page, mark: Mark {} }, handler_id }
 }
 
 // Points an unused mark at another page. It's still the same mark, with the same handler.
@@ -58,8 +59,7 @@ internal fn Job.moved_to(take self, page: Page) -> Job {
   claim result.can_release(page) and result.handler_id == old @handler_id
 
   var job = take self
-  job.page = page
-  if edit job.mark is some(mark) { mark.page = page }
+  job.release.page = page
   job
 }
 
@@ -80,13 +80,9 @@ internal fn Job.run(edit self, handlers: Handlers) -> Failed? {
     call_handler returned _
   }
 
-  var release = Release { page: @page, mark: @mark.take() }
-  failure = release.call_and_check(handlers.get(@handler_id))
-  if failure is none { release.commit() }
-
-  Release { mark, .. } = take release
-  if replace(edit @mark, mark) is some(_other) { panic("the job's mark was in its release") }
-  failure.map(error => Failed { page: @page, is_released: @has_released(), error })
+  failure = @release.call_and_check(handlers.get(@handler_id))
+  if failure is none { @release.commit() }
+  failure.map(error => Failed { page: @page(), is_released: @has_released(), error })
 }
 
 // Returns the handler's error, if it fails. A handler can only change its release by committing it,
@@ -109,36 +105,35 @@ fn call_handler(handler: Handler, edit release: Release) { handler(edit release)
 internal fn Job.page(self) -> Page {
   claim @is_spent() or @can_release(result)
 
-  @page
+  @release.page
 }
 
-internal fn Job.has_released(self) -> Bool { @mark is none }
+internal fn Job.has_released(self) -> Bool { @release.is_committed() }
 
 // Withdraws the mark, and ends the job without running its handler.
 internal fn Job.withdraw(take self, edit handlers: Handlers) {
   proved require not @is_spent()
 
-  @discard(edit handlers)
+  Job { release: Release { mark, .. }, handler_id } = take self
+  handlers.end_job(handler_id)
+  if take mark is some(unused) { unused.withdraw() }
 }
 
 // Ends the job of a page that has been released.
 internal fn Job.finish(take self, edit handlers: Handlers) {
   proved require @is_spent()
-  claim Mark.withdraw never called
 
-  @discard(edit handlers)
-}
-
-fn Job.discard(take self, edit handlers: Handlers) {
-  Job { mark, handler_id, .. } = take self
+  Job { release: Release { mark, .. }, handler_id } = take self
   handlers.end_job(handler_id)
-  if take mark is some(unused) { unused.withdraw() }
+
+  // The `require` rules this out, but the check that no mark is dropped doesn't look at proofs.
+  if take mark is some(_unused) { panic("a finished job has no mark") }
 }
 
 // Whether this job holds an unused mark for that page.
 internal spec fn Job.can_release(self, page: Page) -> Bool {
-  @mark is some(mark) and mark.page == page
+  @release.mark is not none and @release.page == page
 }
 
 // Whether this job has used up its mark, and so can't release any page.
-internal spec fn Job.is_spent(self) -> Bool { @mark is none }
+internal spec fn Job.is_spent(self) -> Bool { @release.mark is none }

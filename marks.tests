@@ -8,7 +8,7 @@ with Host = FakeHost.new(1)
 
 // Only this module could write such a handler.
 fn replace_release(edit release: Release, page: Page) {
-  Release { mark, .. } = replace(edit release, Release { page, mark: Mark { page } })
+  Release { mark, .. } = replace(edit release, Release { page, mark: Mark {} })
   if take mark is some(unused) { unused.withdraw() }
 }
 
@@ -18,9 +18,9 @@ fn run_replacing(page: Page, has_released: Bool) {
     var handlers = Handlers.new()
     id = handlers.add((edit release) => replace_release(edit release, page), job_count: 1)
     var job = Job.new(own_page, id)
-    if has_released and job.mark.take() is some(mark) { mark.commit() }
+    if has_released { job.release.commit() }
     _ = job.run(handlers)
-    job.discard(edit handlers)
+    if job.has_released() { job.finish(edit handlers) } else { job.withdraw(edit handlers) }
   })
 }
 

@@ -13,4 +13,7 @@ internal fn require_scopes_host() {
 }
 
 // A value that holds this can't be used in another scope, or passed to a port.
-internal type StaysInScope = [later fn(); 0]
+internal type StaysInScope { never_set: (later fn())? = none }
+  claim @never_set is none
+
+internal fn StaysInScope.new() -> StaysInScope { StaysInScope {} }
