@@ -7,6 +7,10 @@ internal fn add_job(edit jobs: Map<Page, Job>, page: Page, take job: Job) {
   if jobs.put(page, job) is some(_other) { panic("a page can only have one mark") }
 }
 
+internal fn remove_job(edit jobs: Map<Page, Job>, page: Page) -> Job {
+  jobs.swap_remove(page) else panic("the page has a job")
+}
+
 // Whether that very job, with its handler's id and its mark, is kept under this page.
 internal spec fn has_job(jobs: Map<Page, Job>, page: Page, job: Job) -> Bool {
   jobs.has(page) and identical(jobs[page], job)

@@ -104,16 +104,11 @@ pub fn Pool.free(edit self, lease: Lease) -> Freed fails NotInUse uses Host, tas
 
   if not @leases.accepts(lease) { fail NotInUse { page: lease.page } }
   @leases.end(lease)
-  if @urgent_waiting() == 0 and @busy_pages.swap_remove(lease.page) {
-    @free_pages.add(lease.page)
-    return :kept
+  if @busy_pages.swap_remove(lease.page) {
+    @size -= 1
+    return @add_unmarked(lease.page)
   }
 
-  if @waiting.has(lease.page) {
-    add_job(edit @stalled, lease.page, @waiting.remove(lease.page))
-  } else {
-    @move_mark(@waiting.line.first() else panic("an urgent mark is waiting"), lease.page)
-  }
-
-  if @run_stalled(lease.page) is some(failed) { :failed(failed) } else { :released }
+  add_job(edit @stalled, lease.page, @waiting.remove(lease.page))
+  answer_for(@run_stalled(lease.page))
 }

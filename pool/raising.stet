@@ -50,8 +50,7 @@ fn Pool.withdraw_mark(edit self) {
     @busy_pages.add(page)
   } else {
     page = @stalled.key_at(@stalled.size - 1)
-    job = @stalled.swap_remove(page) else panic("the key came from this map")
-    job.withdraw(edit @handlers)
+    remove_job(edit @stalled, page).withdraw(edit @handlers)
     @free_pages.add(page)
   }
 }
