@@ -55,16 +55,7 @@ fn Pool.use_free_pages(edit self, count: Size) -> List<Failed> {
 
   var failures = List<Failed>()
   for done in 0..count {
-    invariant @waiting.ordinary.size == old @waiting.ordinary.size - done
-    invariant @free_pages.size == old @free_pages.size - done
-    invariant @waiting.is_part_of(old @waiting) and identical(@waiting.line, old @waiting.line)
-    invariant every page in @free_pages { (old @free_pages).has(page) }
-    invariant every page: Page { @is_in_use(page) == (old self).is_in_use(page) }
-    invariant @moved_to_free_pages(done, old self)
-    invariant @retries_due() == (old self).retries_due() + failures.size
-    invariant every page, job in old @stalled { has_job(@stalled, page, job) }
-    invariant every failed in failures { failed.is_released or @stalled.has(failed.page) }
-    invariant @unfinished_pages() == (old self).unfinished_pages() + released_pages(failures)
+    invariant @moved_to_free_pages(done, old self) and @adds_retries_to(old self, failures)
     invariant @keeps_target_of(old self) and @handlers.replaces_none_of(old @handlers)
     invariant Job.run.calls.size == done
     invariant failures == failed_runs()

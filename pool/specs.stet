@@ -20,11 +20,7 @@ spec fn Pool.keeps_pages_of(self, earlier: Pool) -> Bool {
 spec fn Pool.unfinished_pages(self) -> [Page] { @unfinished.map(job => job.page()) }
 
 // The target is as it was, and the pool has only changed size by the pages that it released.
-spec fn Pool.keeps_target_of(self, earlier: Pool) -> Bool {
-  @free_pages.size + @busy_pages.size == earlier.free_pages.size + earlier.busy_pages.size
-    and @total_reduction == earlier.total_reduction
-    and @size + @total_released == earlier.size + earlier.total_released
-}
+spec fn Pool.keeps_target_of(self, earlier: Pool) -> Bool { @raised_target_of(earlier, 0) }
 
 // The target has gone up by that much, with no page allocated and no reduction taken back.
 spec fn Pool.raised_target_of(self, earlier: Pool, by: Int) -> Bool {
