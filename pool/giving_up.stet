@@ -60,34 +60,34 @@ pub fn Pool.give_up(edit self, pages: [Page]) -> GivenUp uses Host, tasks {
 
   var failures = List<Failed>()
   for done, page in stalled {
-    invariant every other: Page { @is_in_use(other) == (old self).is_in_use(other) }
-    invariant @raised_target_of(old self, done) and @handlers.replaces_none_of(old @handlers)
-    invariant Job.withdraw.calls.size == done
-    invariant @retries_due() == start.retries_due() - done + failures.size
-    invariant @unfinished_pages() == start.unfinished_pages() + released_pages(failures)
-    invariant every other, job in old @stalled {
-      stalled[..done].has(other) or has_job(@stalled, other, job)
-    }
-
-    invariant @urgent_waiting() == max((old self).urgent_waiting() - done, 0)
-    invariant @waiting.is_part_of(old @waiting)
-      and @waiting.ordinary.size == old @waiting.ordinary.size
-    invariant @free_pages.size == old @free_pages.size + done - Job.run.calls.size
+    // These restate the claims above, which the prover needs said of each pass.
+    invariant @gave_up(done, failures, start) and @handlers.replaces_none_of(old @handlers)
+    invariant Job.withdraw.calls.size == done and failures == failed_runs()
+    invariant Job.run.calls.size == min(done, start.urgent_waiting())
     invariant every other: Page {
       stalled.has(other) or @free_pages.has(other) == (old @free_pages).has(other)
     }
 
-    invariant Job.run.calls.size == min(done, (old self).urgent_waiting())
-    invariant failures == failed_runs()
-    invariant @total_released
-      == old @total_released + Job.run.calls.size - failures.count(failed => not failed.is_released)
+    invariant every other, job in old @stalled {
+      stalled[..done].has(other) or has_job(@stalled, other, job)
+    }
+
+    invariant every other, _ in @stalled {
+      ((old @stalled).has(other) and not stalled[..done].has(other))
+        or failures.any(failed => failed.page == other and not failed.is_released)
+    }
 
     prove not stalled[..done].has(page)
     prove (old @stalled).has(page)
     prove has_job(@stalled, page, (old @stalled)[page])
     @drop_stalled(page)
     if @add_unmarked(page) is :failed(failed) { failures.push(failed) }
+    prove if @stalled.has(page) {
+      failures.any(failed => failed.page == page and not failed.is_released)
+    }
   }
+
+  prove Job.run.calls.size == min(stalled.size, (old self).urgent_waiting())
 
   GivenUp {
     dropped,
@@ -129,6 +129,7 @@ fn Pool.drop_unfinished(edit self, pages: Set<Page>) -> Size {
 fn Pool.drop_stalled(edit self, page: Page) {
   proved require @stalled.has(page)
 
+  // The prover needs these for `give_up`'s loop.
   claim not @has(page) and @stalled.size == old @stalled.size - 1
   claim every other, job in old @stalled { other == page or has_job(@stalled, other, job) }
   claim every other, _ in @stalled { (old @stalled).has(other) }

@@ -62,8 +62,7 @@ fn Pool.use_free_pages(edit self, count: Size) -> List<Failed> {
     invariant @total_released
       == old @total_released + done - failures.count(failed => not failed.is_released)
 
-    page = remove_last(edit @free_pages)
-    @size -= 1
+    page = @take_free_page()
     @move_mark(@waiting.last_ordinary(), page)
     if @run_stalled(page) is some(failed) { failures.push(failed) }
   }

@@ -20,8 +20,7 @@ fn Pool.shrink_by(edit self, count: Size, handler: Handler, urgency: Urgency) ->
 }
 
 fn Pool.release_free_page(edit self) {
-  Host.release(Deed.new(remove_last(edit @free_pages)))
-  @size -= 1
+  Host.release(Deed.new(@take_free_page()))
   @total_reduction += 1
   @total_released += 1
 }

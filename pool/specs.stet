@@ -57,6 +57,23 @@ spec fn Pool.adds_retries_to(self, earlier: Pool, failures: [Failed]) -> Bool {
     and @unfinished_pages() == earlier.unfinished_pages() + released_pages(failures)
 }
 
+// That many stalled pages have been given up since then. Each has taken an urgent mark or become
+// free, and these are the failures of the handlers that ran.
+spec fn Pool.gave_up(self, count: Int, failures: [Failed], earlier: Pool) -> Bool {
+  moved = min(count, earlier.urgent_waiting())
+
+  @raised_target_of(earlier, count)
+    and (every page: Page { @is_in_use(page) == earlier.is_in_use(page) })
+    and @retries_due() == earlier.retries_due() - count + failures.size
+    and @unfinished_pages() == earlier.unfinished_pages() + released_pages(failures)
+    and @urgent_waiting() == earlier.urgent_waiting() - moved
+    and @waiting.is_part_of(earlier.waiting)
+    and @waiting.ordinary.size == earlier.waiting.ordinary.size
+    and @free_pages.size == earlier.free_pages.size + count - moved
+    and @total_released
+      == earlier.total_released + moved - failures.count(failed => not failed.is_released)
+}
+
 // Whether this call has given that page to the host.
 spec fn host_got(page: Page) -> Bool {
   any Host.release(deed) returned _ { deed.page == page }

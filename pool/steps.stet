@@ -12,6 +12,7 @@ fn Pool.add_unmarked(edit self, page: Page) -> Freed {
 
   proved require not @has(page)
 
+  // Some of these repeat claims of `free`, since the prover needs them for `give_up`'s loop too.
   claim (result is :kept) == (moved == 0)
   claim @free_pages.size + @busy_pages.size == old @free_pages.size + old @busy_pages.size + 1
   claim @size + @total_released == old @size + old @total_released + 1
@@ -44,6 +45,7 @@ fn Pool.add_unmarked(edit self, page: Page) -> Freed {
   // That handler is due for a retry just if it failed, and the others that were due still are.
   claim @retries_due() == (old self).retries_due() + if has_failed { 1 } else { 0 }
   claim @stalled.has(page) == (has_failed and not is_released)
+  claim every other, _ in @stalled { other == page or (old @stalled).has(other) }
   claim every other, job in old @stalled { has_job(@stalled, other, job) }
   claim every other, job in @stalled {
     has_job(old @stalled, other, job)
@@ -134,6 +136,13 @@ fn Pool.run_stalled(edit self, page: Page) -> Failed? {
 // What `free` says about a run of a handler.
 fn answer_for(take failure: Failed?) -> Freed {
   if take failure is some(failed) { :failed(failed) } else { :released }
+}
+
+// Takes a free page out of the pool.
+fn Pool.take_free_page(edit self) -> Page {
+  page = remove_last(edit @free_pages)
+  @size -= 1
+  page
 }
 
 fn Pool.has(self, page: Page) -> Bool {
