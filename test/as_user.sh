@@ -4,22 +4,19 @@
 set -eu
 . test/support/refused.sh
 
-package=$(pwd)
-project=$(mktemp -d)
-trap 'rm -rf "$project"' EXIT
-cd "$project"
-stet new . tool empty > /dev/null
-stet add "$package" local/hugepool > /dev/null
-echo '  may use tasks' >> package.stet
+HUGEPOOL=$(pwd)
+folder=$(mktemp -d)
+trap 'rm -rf "$folder"' EXIT
+cd "$folder"
 
-# Prints the first program under a heading of README.
-program() {
-  awk -v heading="## $1" '
+# Prints the first block of code in a language, under a heading of README.
+block() {
+  awk -v fence="\`\`\`$1" -v heading="## $2" '
     $0 == heading { is_found = 1 }
     is_inside && /^```$/ { exit }
     is_inside { print }
-    is_found && /^```stet$/ { is_inside = 1 }
-  ' "$package/README.md"
+    is_found && $0 == fence { is_inside = 1 }
+  ' "$HUGEPOOL/README.md"
 }
 
 # Prints what README says that it prints.
@@ -29,18 +26,21 @@ output() {
     is_inside && /^[^ ]/ { exit }
     is_inside && /^    / { print substr($0, 5) }
     is_found && /^This prints:$/ { is_inside = 1 }
-  ' "$package/README.md"
+  ' "$HUGEPOOL/README.md"
 }
 
+# This makes the project, and goes into it.
+eval "$(block sh 'Using it')" > /dev/null
+
 for heading in 'Using it' 'Two hosts'; do
-  program "$heading" > src/main.stet
+  block stet "$heading" > src/main.stet
   stet run src/main.stet > printed.txt
   output "$heading" | diff - printed.txt
 done
 
 # The first program prints the same with its host in another file.
-program 'A host in its own file' > src/memory.stet
-program 'Using it' | sed '
+block stet 'A host in its own file' > src/memory.stet
+block stet 'Using it' | sed '
   /^shared type Memory/,/^}/d
   s|^import local/hugepool.*|&\nimport ./memory { Memory }|
   s|Memory {}|Memory.new()|
@@ -50,7 +50,7 @@ output 'Using it' | diff - printed.txt
 
 # These use the package as README tells a user's tests to.
 for name in helpers.stet fake_host.tests other_pools.tests two_hosts.tests; do
-  sed 's|^import hugepool|import local/hugepool|' "$package/tests/$name" > "src/$name"
+  sed 's|^import hugepool|import local/hugepool|' "$HUGEPOOL/tests/$name" > "src/$name"
 done
 
 stet test src
