@@ -7,7 +7,7 @@ internal fn add_job(edit jobs: Map<Page, Job>, page: Page, take job: Job) {
   if jobs.put(page, job) is some(_other) { panic("a page can only have one mark") }
 }
 
-internal fn remove_job(edit jobs: Map<Page, Job>, page: Page) -> Job {
+internal inline fn remove_job(edit jobs: Map<Page, Job>, page: Page) -> Job {
   jobs.swap_remove(page) else panic("the page has a job")
 }
 

@@ -26,8 +26,8 @@ internal fn insist_on_scope_host() {
 
 // A field of this type puts its owner under the second rule, which goes by types and not by values.
 // A Release needs that, or a handler could carry it to another scope and commit to that one's host.
-// An empty array of later functions would do as well, but makes a Release slower to store.
-internal type StaysInScope { never_set: (later fn())? = none }
+// The Box keeps this to one word. An empty array would do too, but makes a Release slower to store.
+internal type StaysInScope { never_set: Box<later fn()>? = none }
   claim @never_set is none
 
 internal fn StaysInScope.new() -> StaysInScope { StaysInScope {} }
