@@ -5,7 +5,7 @@ The pool borrows its pages from a *host*, which you provide, and lends them to *
 
 When the operator lowers the target, free pages go back to the host at once. A busy page can't be taken from its guest, so the pool puts a *mark* on it, which makes it *surplus*. The mark is *waiting* while a guest still has the page. When the guest frees it, the pool runs a *handler* of yours, which releases the page to the host. A handler may log, wait, notify a balancer, or fail and be retried, and it never releases its page twice. If the operator raises the target again, marks are withdrawn before any more pages are allocated.
 
-A page always goes back as a *deed*, which only a pool can make, and which can be used only once.
+An *ordinary* mark waits for its own page. When memory is needed right now, an *urgent* one takes the first page to be freed, whichever that is. A page always goes back to the host as a *deed*, which only a pool can make, and which can be used only once.
 
 ## Using it
 Set `HUGEPOOL` to the full path of this folder, and then make a project that uses it:
@@ -88,7 +88,7 @@ demo/main.stet is a longer program, with a balancer and a withdrawn mark.
 | `hurry()` | Makes every waiting ordinary mark urgent. Those marks move at once to any free pages, and their handlers run. It returns how many marks were `made_urgent`, how many pages were `released`, and the handlers' `failures`. |
 | `acquire()` | Gives a free page to a guest, and returns a `Lease` whose `page` says which. It returns none if no page is free. |
 | `free(lease)` | Takes the lease's page back, and runs its handler if it's surplus or an urgent mark moves to it. It returns `:kept`, `:released`, or `:failed` if the handler did. It fails with `NotInUse` if the lease has already been freed, or is another pool's. |
-| `retry()` | Runs each failed handler once more, and returns those that failed again. You choose when to call it, and `retries_due()` says how many are waiting. |
+| `retry()` | Runs each failed handler once more, and returns those that failed again. You choose when to call it, and `retries_due()` says how many are due. |
 | `give_up(pages)` | Drops every handler that's due for a retry for one of those pages. It returns how many handlers were `dropped`, and how many marks were `withdrawn`. If urgent marks took those pages, it also returns how many were `released`, and their handlers' `failures`. |
 | `counts()`, `target()`, `surplus_pages()`, `urgent_waiting()`, `total_reduction`, `total_released` | Say how the pool stands. |
 | `close()` | Withdraws the remaining marks, and hands you a `Deed` for each of the pool's pages. A program that could drop a pool without closing it doesn't compile. |
@@ -107,7 +107,7 @@ A panic in a handler ends the pool, and its marks are lost without being release
 ### Leases
 A lease is good until its first `free`, even one whose handler fails. Any later one is refused and changes nothing, whoever has the page by then, so it's safe to resend a free. You can copy, compare and store a lease, and send it to another task, but you can't make or alter one.
 
-A pool refuses every lease that it didn't give in the same way, whether the other pool is open or closed and whichever host it has. So a free that's resent after you've replaced its pool does no harm. That doesn't rest on chance, since no two pools of a program have the same id.
+In the same way, a pool refuses every lease that it didn't give, whether the other pool is open or closed and whichever host it has. So a free that's resent after you've replaced its pool does no harm. That doesn't rest on chance, since no two pools of a program have the same id.
 
 ### Hosts and deeds
 Your host's `release` method is given a `Deed`, whose `page` says which page it gets. Only a pool can make one, or call `Host.release`. So a host that builds on another has to hold it in a field, and call its methods.
